@@ -1,0 +1,31 @@
+# Notes
+
+## Open questions about the spec
+
+1. **Does a stray pack cost its pallet's trust too?** The spec withdraws trust from "containers",
+   but spells that out only for the case. Here the pallet loses it as well, which is the safer
+   reading. Its other cases stay trusted only if their own labels were scanned as sealed.
+2. **Does opening a case spoil its pallet?** Here it doesn't, since sampling a few cases is the
+   routine that the spec describes. That holds even if the case is short or holds a foreign pack:
+   the spec's only trigger is a container's own pack appearing elsewhere. Staff can record the
+   pallet as `opened` to withdraw its trust.
+3. **What is a pack whose inference was withdrawn?** The spec has four statuses, so it's missing.
+   The report gives the reason, which tells it from a pack that wasn't in an opened case.
+4. **Is a declared pack in the wrong case unexpected?** Here it's confirmed, since a direct scan
+   outranks all else, and the report says where it was found. Only undeclared packs are unexpected.
+
+## Rules that must always hold
+
+1. Every pack that was declared or scanned is counted exactly once, and no other pack is.
+2. A pack that we scanned is confirmed if it was declared and unexpected if it wasn't, whatever
+   happened to its case. No other pack is either.
+3. A pack that we didn't scan is inferred exactly when its case is unopened, has lost no pack, and
+   was seen sealed, by its own label or that of a pallet that's still trusted.
+4. Once a pack turns up outside its case, nothing in that case is inferred, whatever else is scanned.
+5. Every unopened case that has lost a pack is on the list to open next.
+6. Scanning something again, or in another order, changes nothing.
+
+## Other rules
+
+- A pack that was scanned both in its own case and elsewhere still counts as having strayed, since
+  a second scan can't be told from a second pack with a copied serial number.
