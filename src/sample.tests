@@ -1,0 +1,17 @@
+// A small delivery for tests. Each pack is named for its case.
+import ./manifests { Manifest }
+
+pub const listing = """
+  \{
+    "pallets": [
+      \{"label": "P", "cases": [
+        \{"label": "A", "packs": ["a1", "a2"]},
+        \{"label": "B", "packs": ["b1", "b2", "b3"]}
+      ]},
+      \{"label": "Q", "cases": [\{"label": "C", "packs": ["c1", "c2"]}]}
+    ],
+    "cases": [\{"label": "D", "packs": ["d1"]}]
+  }
+  """
+
+pub fn manifest() -> Manifest { manifests.parse(listing) }
