@@ -1,6 +1,7 @@
 // Decides which cases can still be trusted, and from that what became of each pack.
 import ./codes { Code }
 import ./manifests { Manifest }
+import ./rules
 import ./scans { Scan }
 
 // Where a declared case stands. The packs in a trusted case are inferred.
@@ -44,9 +45,25 @@ fn Evidence.add(edit self, manifest: Manifest, scan: Scan) {
   }
 }
 
+spec fn Evidence.sums_up(self, manifest: Manifest, scans: [Scan]) -> Bool {
+  every code: Code {
+    @scanned_packs.has(code) == rules.was_scanned(scans, code)
+      and @sealed.has(code) == rules.was_seen_sealed(scans, code)
+      and @opened.has(code) == rules.was_opened(scans, code)
+      and @lost_a_pack.has(code) == rules.has_lost_a_pack(manifest, scans, code)
+  }
+}
+
 fn gather(manifest: Manifest, scans: [Scan]) -> Evidence {
+  claim result.sums_up(manifest, scans)
+
   var evidence = Evidence {}
-  for scan in scans { evidence.add(manifest, scan) }
+  for at, scan in scans {
+    invariant evidence.sums_up(manifest, scans[..at])
+
+    evidence.add(manifest, scan)
+  }
+
   evidence
 }
 
@@ -60,28 +77,93 @@ fn Evidence.standing(self, label: Code, on_pallet: Code?) -> Standing {
   if @sealed.has(pallet) { :on_sealed_pallet } else { :not_seen }
 }
 
-table declared_status(was_scanned: Bool, is_case_trusted: Bool) -> Status {
-  true  | _     => :confirmed
-  false | true  => :inferred
-  false | false => :missing
+fn Evidence.status(self, manifest: Manifest, serial: Code) -> Status {
+  label = manifest.case_of.get(serial) else return :unexpected
+  if @scanned_packs.has(serial) { return :confirmed }
+  if @standing(label, manifest.cases[label].pallet).is_trusted { :inferred } else { :missing }
+}
+
+// The status that the rules give a pack that was declared or scanned.
+pub spec fn due_status(manifest: Manifest, scans: [Scan], serial: Code) -> Status {
+  label = manifest.case_of.get(serial) else return :unexpected
+  if rules.was_scanned(scans, serial) { return :confirmed }
+  if rules.is_trusted(manifest, scans, label) { :inferred } else { :missing }
 }
 
 pub data Verdict { cases: Map<Code, Standing>, packs: Map<Code, Status> }
 
 pub fn reconcile(manifest: Manifest, scans: [Scan]) -> Verdict {
+  // Every pack that was declared or scanned has one status, and nothing else has any.
+  claim every serial: Code {
+    result.packs.has(serial) == (manifest.case_of.has(serial) or rules.was_scanned(scans, serial))
+  }
+
+  claim every serial, status in result.packs { status == due_status(manifest, scans, serial) }
+
+  claim every label: Code { result.cases.has(label) == manifest.cases.has(label) }
+  claim every label, standing in result.cases {
+    standing.is_trusted == rules.is_trusted(manifest, scans, label)
+      and (standing == :lost_a_pack)
+        == (rules.has_lost_a_pack(manifest, scans, label) and not rules.was_opened(scans, label))
+  }
+
   evidence = gather(manifest, scans)
 
   var cases = Map<Code, Standing>()
   for label, case in manifest.cases { cases[label] = evidence.standing(label, case.pallet) }
 
   var packs = Map<Code, Status>()
-  for serial, label in manifest.case_of {
-    packs[serial] = declared_status(evidence.scanned_packs.has(serial), cases[label].is_trusted)
-  }
-
-  for serial in evidence.scanned_packs {
-    if not manifest.case_of.has(serial) { packs[serial] = :unexpected }
+  for serial in manifest.case_of.keys() + evidence.scanned_packs.keys() {
+    packs[serial] = evidence.status(manifest, serial)
   }
 
   Verdict { cases, packs }
+}
+
+// The harm: a pack is accepted unseen, although another from its case was in somebody's hand.
+pub proof fn no_inference_beside_a_scanned_pack(
+  manifest: Manifest,
+  scans: [Scan],
+  seen: Code,
+  unseen: Code,
+) {
+  require manifest.case_of.has(seen), manifest.case_of.get(seen) == manifest.case_of.get(unseen)
+  require rules.was_scanned(scans, seen)
+  claim reconcile(manifest, scans).packs.get(unseen) != :inferred
+}
+
+pub proof fn repeats_and_order_change_nothing(
+  manifest: Manifest,
+  some_scans: [Scan],
+  others: [Scan],
+  serial: Code,
+) {
+  require every scan in some_scans { others.has(scan) }
+  require every scan in others { some_scans.has(scan) }
+  claim if reconcile(manifest, some_scans) returns one {
+    if reconcile(manifest, others) returns other {
+      one.packs.get(serial) == other.packs.get(serial)
+    }
+  }
+
+  prove every code: Code {
+    rules.was_scanned(some_scans, code) == rules.was_scanned(others, code)
+  }
+
+  prove every code: Code {
+    rules.was_seen_sealed(some_scans, code) == rules.was_seen_sealed(others, code)
+  }
+
+  prove every code: Code {
+    rules.was_opened(some_scans, code) == rules.was_opened(others, code)
+  }
+
+  prove every code: Code {
+    rules.has_lost_a_pack(manifest, some_scans, code)
+      == rules.has_lost_a_pack(manifest, others, code)
+  }
+
+  prove every code: Code {
+    due_status(manifest, some_scans, code) == due_status(manifest, others, code)
+  }
 }

@@ -1,0 +1,56 @@
+// The words that the claims use, each defined straight from the manifest and the list of scans.
+// None of this runs, and it shares nothing with the code that it judges.
+import ./codes { Code }
+import ./manifests { Manifest }
+import ./scans { Scan }
+
+pub spec fn was_scanned(scans: [Scan], serial: Code) -> Bool {
+  scans.any(scan => scan is :pack(scanned, _) and scanned == serial)
+}
+
+pub spec fn was_seen_sealed(scans: [Scan], label: Code) -> Bool {
+  scans.any(scan => scan is :sealed(scanned) and scanned == label)
+}
+
+// Nobody can find a pack in a container without opening it.
+pub spec fn opens(scan: Scan, label: Code) -> Bool {
+  match scan {
+    :sealed(_) => false
+    :opened(scanned) => scanned == label
+    :pack(_, found_in) => found_in == label
+  }
+}
+
+pub spec fn was_opened(scans: [Scan], label: Code) -> Bool { scans.any(scan => opens(scan, label)) }
+
+pub spec fn is_on(manifest: Manifest, label: Code, pallet: Code) -> Bool {
+  manifest.cases.get(label) is some(case) and case.pallet == pallet
+}
+
+// The scan found a pack outside its declared case, and `label` is that case or its pallet.
+pub spec fn contradicts(manifest: Manifest, scan: Scan, label: Code) -> Bool {
+  scan is :pack(serial, found_in)
+    and manifest.case_of.get(serial) is some(home)
+    and found_in != home
+    and (home == label or is_on(manifest, home, label))
+}
+
+pub spec fn has_lost_a_pack(manifest: Manifest, scans: [Scan], label: Code) -> Bool {
+  scans.any(scan => contradicts(manifest, scan, label))
+}
+
+pub spec fn is_intact(manifest: Manifest, scans: [Scan], label: Code) -> Bool {
+  not was_opened(scans, label) and not has_lost_a_pack(manifest, scans, label)
+}
+
+pub spec fn is_on_trusted_pallet(manifest: Manifest, scans: [Scan], label: Code) -> Bool {
+  manifest.cases.get(label) is some(case)
+    and case.pallet is some(pallet)
+    and was_seen_sealed(scans, pallet)
+    and is_intact(manifest, scans, pallet)
+}
+
+pub spec fn is_trusted(manifest: Manifest, scans: [Scan], label: Code) -> Bool {
+  is_intact(manifest, scans, label)
+    and (was_seen_sealed(scans, label) or is_on_trusted_pallet(manifest, scans, label))
+}
