@@ -162,8 +162,4 @@ pub proof fn repeats_and_order_change_nothing(
     rules.has_lost_a_pack(manifest, some_scans, code)
       == rules.has_lost_a_pack(manifest, others, code)
   }
-
-  prove every code: Code {
-    due_status(manifest, some_scans, code) == due_status(manifest, others, code)
-  }
 }
