@@ -90,7 +90,12 @@ pub spec fn due_status(manifest: Manifest, scans: [Scan], serial: Code) -> Statu
   if rules.is_trusted(manifest, scans, label) { :inferred } else { :missing }
 }
 
-pub data Verdict { cases: Map<Code, Standing>, packs: Map<Code, Status> }
+pub data Verdict {
+  cases: Map<Code, Standing>,
+  packs: Map<Code, Status>,
+  undeclared_unopened: List<Code>,  // labels that were scanned, but aren't in the manifest
+  undeclared_opened: List<Code>,
+}
 
 pub fn reconcile(manifest: Manifest, scans: [Scan]) -> Verdict {
   // Every pack that was declared or scanned has one status, and nothing else has any.
@@ -117,7 +122,13 @@ pub fn reconcile(manifest: Manifest, scans: [Scan]) -> Verdict {
     packs[serial] = evidence.status(manifest, serial)
   }
 
-  Verdict { cases, packs }
+  Verdict {
+    cases,
+    packs,
+    undeclared_unopened: evidence.sealed.keys()
+      .filter(label => manifest.kind_of(label) is none and not evidence.opened.has(label)),
+    undeclared_opened: evidence.opened.keys().filter(label => manifest.kind_of(label) is none),
+  }
 }
 
 // The harm: a pack is accepted unseen, although another from its case was in somebody's hand.

@@ -1,0 +1,56 @@
+import ./sample
+
+fn report_for(scans: [Scan]) -> Report { build(sample.manifest(), scans) }
+
+const all_sealed: List<Scan> = [:sealed("P"), :sealed("Q"), :sealed("D")]
+
+test "a delivery whose outer labels were all scanned is settled" {
+  report = report_for(all_sealed)
+  expect report.is_settled()
+  expect report.inferred == ["a1", "a2", "b1", "b2", "b3", "c1", "c2", "d1"]
+}
+
+test "the cases to open are those that lost a pack, most missing first, and then undeclared ones" {
+  strays: List<Scan> = [:pack("d1", none), :pack("c1", none), :pack("b1", none), :pack("a1", none)]
+  report = report_for([:sealed("Z"), :sealed("Y")] + strays)
+  expect report.cases_to_open == ["B", "A", "C", "D", "Y", "Z"]
+  expect report.cases_to_find == []
+}
+
+test "a sealed case whose packs all turned up elsewhere still has to be opened" {
+  report = report_for(all_sealed + [:pack("d1", none)])
+  expect report.missing == [] and report.cases_to_open == ["D"]
+  expect not report.is_settled()
+}
+
+test "following the lists settles a stray pack" {
+  scans = all_sealed + [:pack("a1", none)]
+  before = report_for(scans)
+  expect before.cases_to_open == ["A"] and before.cases_to_find == ["B"]
+
+  after = report_for(scans + [:pack("a2", "A"), :sealed("B")])
+  expect after.is_settled()
+  expect after.surprises == [Surprise { serial: "a1", declared_in: "A", found_in: none }]
+}
+
+test "a mistyped label is reported, although there's nothing to open" {
+  report = report_for(all_sealed + [:sealed("AA"), :opened("AA")])
+  expect report.undeclared_labels == ["AA"] and report.cases_to_open == []
+  expect not report.is_settled()
+}
+
+test "each surprising place is listed once" {
+  report = report_for([
+    :pack("x", "A"),
+    :pack("b1", "A"),
+    :pack("x", none),
+    :pack("x", "A"),
+    :pack("a1", "A"),
+  ])
+  expect report.unexpected == ["x"]
+  expect report.surprises == [
+    Surprise { serial: "b1", declared_in: "B", found_in: "A" },
+    Surprise { serial: "x", declared_in: none, found_in: none },
+    Surprise { serial: "x", declared_in: none, found_in: "A" },
+  ]
+}
