@@ -1,6 +1,7 @@
 // Turns the verdict into the lists that staff act on. No list depends on the order of the scans.
 import ./codes { Code }
 import ./manifests { Manifest }
+import ./rules
 import ./scans { Scan }
 import ./trust { Standing, Status, Verdict }
 
@@ -28,11 +29,20 @@ pub fn Report.is_settled(self) -> Bool {
   )
 }
 
+spec fn times_in(list: [Code], code: Code) -> Int { list.count(item => item == code) }
+
 fn packs_with(verdict: Verdict, status: Status) -> List<Code> {
+  claim every serial: Code {
+    times_in(result, serial) == if verdict.packs.get(serial) == status { 1 } else { 0 }
+  }
+
   verdict.packs.keys().filter(serial => verdict.packs[serial] == status)
 }
 
 fn summarize_cases(manifest: Manifest, verdict: Verdict) -> Map<Code, CaseSummary> {
+  claim every label: Code { result.has(label) == manifest.cases.has(label) }
+  claim every label, summary in result { verdict.cases.get(label) == summary.standing }
+
   var summaries = Map<Code, CaseSummary>()
   for label, case in manifest.cases {
     summaries[label] = CaseSummary { pallet: case.pallet, standing: verdict.cases[label] }
@@ -47,6 +57,10 @@ fn summarize_cases(manifest: Manifest, verdict: Verdict) -> Map<Code, CaseSummar
 
 // The case that could settle the most packs comes first. Ties keep the supplier's order.
 fn most_missing_first(cases: Map<Code, CaseSummary>, wanted: fn(Standing) -> Bool) -> List<Code> {
+  claim every label: Code {
+    result.has(label) == (cases.get(label) is some(case) and wanted(case.standing))
+  }
+
   cases.keys()
     .filter(label => wanted(cases[label].standing))
     .sorted_by(label => -cases[label].missing_packs)
@@ -69,7 +83,31 @@ fn find_surprises(manifest: Manifest, scans: [Scan]) -> List<Surprise> {
   surprises
 }
 
+// The list has each pack that's due this status once, and nothing else.
+spec fn lists_exactly(list: [Code], status: Status, manifest: Manifest, scans: [Scan]) -> Bool {
+  every serial: Code {
+    times_in(list, serial)
+      == if (manifest.case_of.has(serial) or rules.was_scanned(scans, serial))
+          and trust.due_status(manifest, scans, serial) == status {
+            1
+          } else {
+            0
+          }
+  }
+}
+
 pub fn build(manifest: Manifest, scans: [Scan]) -> Report {
+  claim lists_exactly(result.confirmed, :confirmed, manifest, scans)
+  claim lists_exactly(result.inferred, :inferred, manifest, scans)
+  claim lists_exactly(result.missing, :missing, manifest, scans)
+  claim lists_exactly(result.unexpected, :unexpected, manifest, scans)
+
+  // A declared case is to be opened exactly when it has lost a pack and is still unopened.
+  claim every label, _ in manifest.cases {
+    result.cases_to_open.has(label)
+      == (rules.has_lost_a_pack(manifest, scans, label) and not rules.was_opened(scans, label))
+  }
+
   verdict = trust.reconcile(manifest, scans)
   cases = summarize_cases(manifest, verdict)
   Report {

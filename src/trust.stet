@@ -112,6 +112,8 @@ pub fn reconcile(manifest: Manifest, scans: [Scan]) -> Verdict {
         == (rules.has_lost_a_pack(manifest, scans, label) and not rules.was_opened(scans, label))
   }
 
+  claim every label in result.undeclared_unopened { not manifest.cases.has(label) }
+
   evidence = gather(manifest, scans)
 
   var cases = Map<Code, Standing>()
