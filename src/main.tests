@@ -1,0 +1,130 @@
+// These tests run the real main on a simulated machine.
+import server/scenarios { CommandResult, run_command, write_file }
+
+const example_manifest: [u8] = embed "../example/manifest.json"
+const example_scans: [u8] = embed "../example/scans.csv"
+const example_follow_up: [u8] = embed "../example/follow-up.csv"
+const header = "scan,code,found_in\n"
+
+fn with_example(scene: fn()) {
+  files: [(Str, [u8])] = [
+    ("manifest.json", example_manifest),
+    ("scans.csv", example_scans),
+    ("follow-up.csv", example_follow_up),
+  ]
+
+  scenarios.run(main, autostart: false, files: files, scene)
+}
+
+test "the example's report" with scenarios {
+  stdout = """
+    Packs: 3 confirmed, 3 inferred, 4 missing, 1 unexpected
+
+    Cases to open next (1)
+      C3  on P2  2 missing  a pack was found outside it
+
+    Cases to find and scan (1)
+      C4  on P2  1 missing  its pallet is no longer trusted
+
+    Surprises (2)
+      S31  declared in C3  found in C1
+      S99  not declared    found loose
+
+    Trusted cases (2)
+      C2  on P1      0 missing  on a sealed pallet
+      C5  no pallet  0 missing  seen sealed
+
+    Unexpected packs (1)
+      S99
+
+    Missing packs (4)
+      S13  declared in C1  (case: opened)
+      S32  declared in C3  (case: a pack was found outside it)
+      S33  declared in C3  (case: a pack was found outside it)
+      S41  declared in C4  (case: its pallet is no longer trusted)
+
+    Confirmed packs (3)
+      S11  declared in C1
+      S12  declared in C1
+      S31  declared in C3
+
+    Inferred packs (3)
+      S21  declared in C2
+      S22  declared in C2
+      S51  declared in C5
+
+    """
+  with_example(() => {
+    expect run_command("manifest.json scans.csv") == CommandResult { exit_code: 1, stdout }
+  })
+}
+
+test "files of scans add up, in any order and however often they're named" with scenarios {
+  with_example(() => {
+    result = run_command("manifest.json scans.csv follow-up.csv")
+    expect result.stdout.starts_with("Packs: 6 confirmed, 4 inferred, 0 missing, 1 unexpected\n")
+    expect run_command("manifest.json follow-up.csv scans.csv follow-up.csv") == result
+  })
+}
+
+test "only a settled delivery exits with 0" with scenarios {
+  with_example(() => {
+    labels = header + "sealed,P1,\nsealed,P2,\nsealed,C5,\n"
+    write_file("labels.csv", labels)
+    expect run_command("manifest.json labels.csv").exit_code == 0
+
+    write_file("more.csv", labels + each("pack,S99,", "opened,C5,", "pack,S51,", "opened,C9,"))
+    expect run_command("manifest.json more.csv").exit_code == 1
+  })
+}
+
+test "an undeclared case is to be opened, and its label can't forge a line" with scenarios {
+  with_example(() => {
+    write_file("empty.json", `{}`)
+    write_file("odd.csv", header + "sealed,\"X\nY\u{1b}[2J\",\n")
+    expect run_command("empty.json odd.csv").stdout == """
+      Packs: 0 confirmed, 0 inferred, 0 missing, 0 unexpected
+
+      Cases to open next (1)
+        X\u{fffd}Y\u{fffd}[2J  not declared
+
+      Undeclared labels (1)
+        X\u{fffd}Y\u{fffd}[2J
+
+      """
+  })
+}
+
+fn refused(message: Str) -> CommandResult {
+  CommandResult { exit_code: 2, stderr: "sealed-cases: {message}\n" }
+}
+
+test "a bad manifest is named, and there's no report" with scenarios {
+  with_example(() => {
+    expect run_command("none.json scans.csv") == refused("none.json: no such file or folder")
+
+    write_file("bad.json", `{"cases": [{"label": "A", "packs": [1]}]}`)
+    expect run_command("bad.json scans.csv")
+      == refused(`bad.json: "cases[0].packs[0]": must be a string`)
+
+    write_file("bad.json", `{"cases": [{"label": "A", "packs": ["1", "1"]}]}`)
+    expect run_command("bad.json scans.csv")
+      == refused("bad.json: 1 is declared a second time, in case A")
+  })
+}
+
+test "one bad file of scans stops the report" with scenarios {
+  with_example(() => {
+    expect run_command("manifest.json scans.csv none.csv")
+      == refused("none.csv: no such file or folder")
+
+    write_file("bad.csv", header + "pack,C1,\n")
+    expect run_command("manifest.json scans.csv bad.csv")
+      == refused("bad.csv: line 2: the manifest declares C1 as a case, not a pack")
+
+    write_file("bad.csv", header + "pack,S11")
+    expect run_command("manifest.json scans.csv bad.csv")
+      == refused("bad.csv: line 2: a row has a different number of cells than the header")
+    expect run_command("manifest.json").exit_code == 2
+  })
+}

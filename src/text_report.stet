@@ -1,0 +1,63 @@
+// Lays a report out for people. What to do next comes first, and the long lists last.
+import unicode
+import ./codes { Code }
+import ./manifests { Manifest }
+import ./reports { Report, Surprise }
+import ./trust { Standing }
+
+table describe(standing: Standing) -> Str {
+  :sealed             => "seen sealed"
+  :on_sealed_pallet   => "on a sealed pallet"
+  :opened             => "opened"
+  :lost_a_pack        => "a pack was found outside it"
+  :on_doubtful_pallet => "its pallet is no longer trusted"
+  :not_seen           => "not seen"
+}
+
+fn case_row(report: Report, label: Code) -> List<Text> {
+  case = report.cases.get(label) else return [label, "not declared"]
+  place = if case.pallet is some(pallet) { "on {pallet}" } else { "no pallet" }
+  [label, place, "{case.missing_packs} missing", describe(case.standing)]
+}
+
+fn surprise_row(surprise: Surprise) -> List<Text> {
+  [
+    surprise.serial,
+    if surprise.declared_in is some(label) { "declared in {label}" } else { "not declared" },
+    if surprise.found_in is some(label) { "found in {label}" } else { "found loose" },
+  ]
+}
+
+fn pack_row(manifest: Manifest, serial: Code) -> List<Text> {
+  [serial, "declared in {manifest.case_of[serial]}"]
+}
+
+fn missing_row(report: Report, manifest: Manifest, serial: Code) -> List<Text> {
+  standing = report.cases[manifest.case_of[serial]].standing
+  pack_row(manifest, serial) + ["(case: {describe(standing)})"]
+}
+
+// The table replaces control characters, so that a supplier's code can't forge a line.
+fn section<T>(title: Str, items: [T], row: fn(T) -> List<Text>) -> Text {
+  if items.is_empty() { return "" }
+  var text = "\n{title} ({items.size})\n"
+  for line in unicode.format_table(items.map(row), []).lines() { text.add("  {line}\n") }
+  text
+}
+
+pub fn render(report: Report, manifest: Manifest) -> Text {
+  trusted = report.cases.keys().filter(label => report.cases[label].standing.is_trusted)
+  [
+    "Packs: {report.confirmed.size} confirmed, {report.inferred.size} inferred, ",
+    "{report.missing.size} missing, {report.unexpected.size} unexpected\n",
+    section("Cases to open next", report.cases_to_open, label => case_row(report, label)),
+    section("Cases to find and scan", report.cases_to_find, label => case_row(report, label)),
+    section("Undeclared labels", report.undeclared_labels, label => [label]),
+    section("Surprises", report.surprises, surprise_row),
+    section("Trusted cases", trusted, label => case_row(report, label)),
+    section("Unexpected packs", report.unexpected, serial => [serial]),
+    section("Missing packs", report.missing, serial => missing_row(report, manifest, serial)),
+    section("Confirmed packs", report.confirmed, serial => pack_row(manifest, serial)),
+    section("Inferred packs", report.inferred, serial => pack_row(manifest, serial)),
+  ].join("")
+}
