@@ -13,9 +13,12 @@ import ./text_report
 data Options {
   manifest: cli.File,     // the supplier's pallets, cases and packs, as JSON
   scan_files: ScanFiles,  // CSV with the columns scan, code and found_in
+  as_json: Bool,          // print the report as JSON
 }
 
-Options is cli.Cli { manifest as "MANIFEST", scan_files as "SCANS" }
+Options is cli.Cli {
+  manifest as "MANIFEST", scan_files as "SCANS", as_json as "--json"
+}
 
 type ScanFiles = List<cli.File> where it.size > 0
 
@@ -49,7 +52,13 @@ fn read_scans(file: cli.File, manifest: Manifest) -> List<Scan> {
 fn run(options: Options) -> Bool {
   manifest = read_manifest(options.manifest)
   report = reports.build(manifest, options.scan_files.flat_map(file => read_scans(file, manifest)))
-  io.write_stdout(text_report.render(report, manifest))
+  output = if options.as_json {
+    "{json.encode(report)}\n"
+  } else {
+    text_report.render(report, manifest)
+  }
+
+  io.write_stdout(output)
   report.is_settled()
 }
 

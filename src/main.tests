@@ -59,6 +59,24 @@ test "the example's report" with scenarios {
   })
 }
 
+test "the example's report as JSON" with scenarios {
+  stdout = [
+    `{"cases_to_open":["C3"],"cases_to_find":["C4"],"undeclared_labels":[],`,
+    `"surprises":[{"serial":"S31","declared_in":"C3","found_in":"C1"},{"serial":"S99"}],`,
+    `"cases":{"C1":{"pallet":"P1","standing":"opened","missing_packs":1},`,
+    `"C2":{"pallet":"P1","standing":"on_sealed_pallet","missing_packs":0},`,
+    `"C3":{"pallet":"P2","standing":"lost_a_pack","missing_packs":2},`,
+    `"C4":{"pallet":"P2","standing":"on_doubtful_pallet","missing_packs":1},`,
+    `"C5":{"standing":"sealed","missing_packs":0}},`,
+    `"confirmed":["S11","S12","S31"],"inferred":["S21","S22","S51"],`,
+    `"missing":["S13","S32","S33","S41"],"unexpected":["S99"]}`,
+    "\n",
+  ].join("")
+  with_example(() => {
+    expect run_command("--json manifest.json scans.csv") == CommandResult { exit_code: 1, stdout }
+  })
+}
+
 test "files of scans add up, in any order and however often they're named" with scenarios {
   with_example(() => {
     result = run_command("manifest.json scans.csv follow-up.csv")

@@ -1,4 +1,5 @@
 // Turns the verdict into the lists that staff act on. No list depends on the order of the scans.
+import json { Json }
 import ./codes { Code }
 import ./manifests { Manifest }
 import ./rules
@@ -21,6 +22,9 @@ pub data Report {
   missing: List<Code>,
   unexpected: List<Code>,
 }
+
+// Other programs read these names, and those of the standings, through --json.
+pub Report is Json
 
 // A surprise alone needs no more work, if every pack and label has since been accounted for.
 pub fn Report.is_settled(self) -> Bool {
