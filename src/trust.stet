@@ -119,8 +119,18 @@ pub fn reconcile(manifest: Manifest, scans: [Scan]) -> Verdict {
   var cases = Map<Code, Standing>()
   for label, case in manifest.cases { cases[label] = evidence.standing(label, case.pallet) }
 
+  serials = manifest.case_of.keys() + evidence.scanned_packs.keys()
+
+  // A pack that was both declared and scanned is here twice, and gets the same status both times.
+  prove every code: Code {
+    serials.has(code) == (manifest.case_of.has(code) or evidence.scanned_packs.has(code))
+  }
+
   var packs = Map<Code, Status>()
-  for serial in manifest.case_of.keys() + evidence.scanned_packs.keys() {
+  for at, serial in serials {
+    // Without this, the proof needs a long search.
+    invariant every code: Code { packs.has(code) == serials[..at].has(code) }
+
     packs[serial] = evidence.status(manifest, serial)
   }
 
