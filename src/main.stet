@@ -5,6 +5,7 @@ import json
 import system
 import ./manifests { Manifest }
 import ./reports
+import ./rules
 import ./scans { Scan }
 import ./text_report
 
@@ -50,6 +51,14 @@ fn read_scans(file: cli.File, manifest: Manifest) -> List<Scan> {
 
 // Returns whether the delivery is settled.
 fn run(options: Options) -> Bool {
+  claim if succeeds {
+    any reports.build(declared, scanned) returned _ {
+      result == rules.is_settled(declared, scanned)
+    }
+  }
+
+  claim if succeeds { io.write_stdout returned _ }
+
   manifest = read_manifest(options.manifest)
   report = reports.build(manifest, options.scan_files.flat_map(file => read_scans(file, manifest)))
   output = if options.as_json {
@@ -63,6 +72,17 @@ fn run(options: Options) -> Bool {
 }
 
 fn main() -> u8 {
+  // A command line that isn't --help or a mistake is run, and the exit code says how that ended.
+  claim run called or cli.read failed _
+  claim before run(given) {
+    any cli.read<Options>(_) returned asked { identical(given, asked) }
+  }
+
+  claim run.calls.size <= 1
+  claim if run called { (result == 0) == (run returned true) }
+  claim if run called { (result == 1) == (run returned false) }
+  claim if run failed _ { result == 2 }
+
   options = cli.read<Options>("sealed-cases") catch e { return cli.report(e) }
   is_settled = run(options) catch e {
     message = match e {

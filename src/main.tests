@@ -96,6 +96,14 @@ test "only a settled delivery exits with 0" with scenarios {
   })
 }
 
+test "a case that was never seen exits with 1, although no pack is missing" with scenarios {
+  with_example(() => {
+    write_file("one.json", `{"cases": [{"label": "A", "packs": []}]}`)
+    write_file("none.csv", header)
+    expect run_command(each("one.json none.csv", "--json one.json none.csv")).exit_code == 1
+  })
+}
+
 test "an undeclared case is to be opened, and its label can't forge a line" with scenarios {
   with_example(() => {
     write_file("empty.json", `{}`)

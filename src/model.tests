@@ -60,6 +60,13 @@ fn Delivery.packs(self, status: Str) -> List<Text> {
   Serial.all.filter(serial => @status(serial) == status).map(serial => "{serial.name}")
 }
 
+fn Delivery.is_settled(self) -> Bool {
+  Serial.all.all(serial => @status(serial) != "missing" and @status(serial) != "unexpected")
+    and case_labels.all(label => @is_open(label) or @is_trusted(label))
+    and not @is_open(:z)
+    and not @steps.has(:sealed(:z))
+}
+
 fn Delivery.cases_json(self, pallet: Label?) -> Text {
   case_labels
     .filter(label => @pallet(label) == pallet)
@@ -93,6 +100,8 @@ test "the report agrees with the model" (delivery: Delivery) {
   expect report.missing.sorted() == delivery.packs("missing")
   expect report.unexpected == delivery.packs("unexpected")
 
+  expect report.is_settled() == delivery.is_settled()
+
   for label in case_labels {
     is_in_doubt = not delivery.is_open(label) and not delivery.is_trusted(label)
     expect report.cases_to_open.has(label.name) == (is_in_doubt and delivery.has_stray(label))
@@ -118,4 +127,15 @@ test "the report agrees with the model" (delivery: Delivery) {
 test "repeating and reordering the scans leaves the whole report the same" (delivery: Delivery) {
   again = Delivery { ..delivery, steps: delivery.steps.reversed() + delivery.steps }
   expect again.report() == delivery.report()
+}
+
+// Random scans seldom settle a delivery, so this starts from sealed labels and adds a few.
+test "a delivery is settled when the model says so" (delivery: Delivery, unseen: Label?) {
+  labels = [Label.a, :b, :c, :p, :q].filter(label => label != unseen)
+  nearly = Delivery {
+    ..delivery,
+    steps: labels.map(label => Step.sealed(label)) + delivery.steps.first_items(2),
+  }
+
+  expect nearly.report().is_settled() == nearly.is_settled()
 }

@@ -112,9 +112,28 @@ pub fn build(manifest: Manifest, scans: [Scan]) -> Report {
       == (rules.has_lost_a_pack(manifest, scans, label) and not rules.was_opened(scans, label))
   }
 
+  // The only other labels to open are undeclared ones that nobody has opened.
+  claim every label: Code {
+    manifest.cases.has(label)
+      or result.cases_to_open.has(label)
+        == (rules.is_undeclared_label(manifest, scans, label)
+          and not rules.was_opened(scans, label))
+  }
+
+  claim every label: Code {
+    result.cases_to_find.has(label)
+      == (manifest.cases.has(label) and rules.is_to_be_found(manifest, scans, label))
+  }
+
+  claim every label: Code {
+    result.undeclared_labels.has(label) == rules.is_undeclared_label(manifest, scans, label)
+  }
+
+  claim result.is_settled() == rules.is_settled(manifest, scans)
+
   verdict = trust.reconcile(manifest, scans)
   cases = summarize_cases(manifest, verdict)
-  Report {
+  report = Report {
     cases_to_open: most_missing_first(cases, standing => standing == :lost_a_pack)
       + verdict.undeclared_unopened.sorted(),
     cases_to_find: most_missing_first(
@@ -129,4 +148,56 @@ pub fn build(manifest: Manifest, scans: [Scan]) -> Report {
     missing: packs_with(verdict, :missing),
     unexpected: packs_with(verdict, :unexpected).sorted(),
   }
+
+  // Whatever comes first in one of these lists shows that the delivery isn't settled.
+  spec is_settled = rules.is_settled(manifest, scans)
+  prove if report.missing.first() is some(serial) {
+    times_in(report.missing, serial) > 0 and not is_settled
+  }
+
+  prove if report.unexpected.first() is some(serial) {
+    times_in(report.unexpected, serial) > 0 and not is_settled
+  }
+
+  prove if report.cases_to_open.first() is some(label) {
+    report.cases_to_open.has(label) and not is_settled
+  }
+
+  prove if report.cases_to_find.first() is some(label) {
+    report.cases_to_find.has(label) and not is_settled
+  }
+
+  prove if report.undeclared_labels.first() is some(label) {
+    report.undeclared_labels.has(label) and not is_settled
+  }
+
+  report
+}
+
+// The harm: the pharmacy is told that it's done, and shelves a pack that nobody has seen, from a
+// case that was opened, that had a pack in somebody's hand, or that nobody saw arrive.
+pub proof fn settling_vouches_for_each_unseen_pack(
+  manifest: Manifest,
+  scans: [Scan],
+  unseen: Code,
+  label: Code,
+) {
+  require manifest.case_of.get(unseen) == label, not rules.was_scanned(scans, unseen)
+  claim if build(manifest, scans) returns report and report.is_settled() {
+    not scans.has(:opened(label))
+      and (every scan in scans {
+        if scan is :pack(serial, found_in) {
+          found_in != label and manifest.case_of.get(serial) != label
+        }
+      })
+      and any scan in scans {
+        scan is :sealed(seen) and (seen == label or rules.is_on(manifest, label, seen))
+      }
+  }
+}
+
+// The harm: the pharmacy is told that it's done, while it holds a pack that no supplier declared.
+pub proof fn an_undeclared_pack_never_settles(manifest: Manifest, scans: [Scan], scan: Scan) {
+  require scans.has(scan), scan is :pack(serial, _) and not manifest.case_of.has(serial)
+  claim if build(manifest, scans) returns report { not report.is_settled() }
 }

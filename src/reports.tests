@@ -1,3 +1,4 @@
+import ./manifests
 import ./sample
 
 fn report_for(scans: [Scan]) -> Report { build(sample.manifest(), scans) }
@@ -21,6 +22,14 @@ test "a sealed case whose packs all turned up elsewhere still has to be opened" 
   report = report_for(all_sealed + [:pack("d1", none)])
   expect report.missing == [] and report.cases_to_open == ["D"]
   expect not report.is_settled()
+}
+
+test "a case in doubt has to be found, even if no pack of it is missing" {
+  manifest = manifests.parse(`{"cases": [{"label": "empty", "packs": []}]}`)
+  report = build(manifest, [])
+  expect report.missing == [] and report.cases_to_find == ["empty"]
+  expect not report.is_settled()
+  expect build(manifest, [each(Scan.sealed("empty"), Scan.opened("empty"))]).is_settled()
 }
 
 test "following the lists settles a stray pack" {

@@ -50,7 +50,40 @@ pub spec fn is_on_trusted_pallet(manifest: Manifest, scans: [Scan], label: Code)
     and is_intact(manifest, scans, pallet)
 }
 
+pub spec fn is_on_doubtful_pallet(manifest: Manifest, scans: [Scan], label: Code) -> Bool {
+  manifest.cases.get(label) is some(case)
+    and case.pallet is some(pallet)
+    and not is_intact(manifest, scans, pallet)
+}
+
 pub spec fn is_trusted(manifest: Manifest, scans: [Scan], label: Code) -> Bool {
   is_intact(manifest, scans, label)
     and (was_seen_sealed(scans, label) or is_on_trusted_pallet(manifest, scans, label))
+}
+
+// Nothing speaks against the case, but nothing vouches for it either.
+pub spec fn is_to_be_found(manifest: Manifest, scans: [Scan], label: Code) -> Bool {
+  is_intact(manifest, scans, label) and not is_trusted(manifest, scans, label)
+}
+
+pub spec fn is_declared(manifest: Manifest, code: Code) -> Bool {
+  manifest.case_of.has(code) or manifest.cases.has(code) or manifest.pallets.has(code)
+}
+
+pub spec fn is_undeclared_label(manifest: Manifest, scans: [Scan], label: Code) -> Bool {
+  not is_declared(manifest, label) and (was_seen_sealed(scans, label) or was_opened(scans, label))
+}
+
+// Every declared pack and case is accounted for, and nothing else has turned up.
+pub spec fn is_settled(manifest: Manifest, scans: [Scan]) -> Bool {
+  (every serial, label in manifest.case_of {
+    was_scanned(scans, serial) or is_trusted(manifest, scans, label)
+  })
+    and (every label, _ in manifest.cases {
+      was_opened(scans, label) or is_trusted(manifest, scans, label)
+    })
+    and (every serial: Code {
+      manifest.case_of.has(serial) or not was_scanned(scans, serial)
+    })
+    and (every label: Code { not is_undeclared_label(manifest, scans, label) })
 }

@@ -90,6 +90,16 @@ pub spec fn due_status(manifest: Manifest, scans: [Scan], serial: Code) -> Statu
   if rules.is_trusted(manifest, scans, label) { :inferred } else { :missing }
 }
 
+pub spec fn due_standing(manifest: Manifest, scans: [Scan], label: Code) -> Standing {
+  if rules.is_trusted(manifest, scans, label) {
+    return if rules.was_seen_sealed(scans, label) { :sealed } else { :on_sealed_pallet }
+  }
+
+  if rules.was_opened(scans, label) { return :opened }
+  if rules.has_lost_a_pack(manifest, scans, label) { return :lost_a_pack }
+  if rules.is_on_doubtful_pallet(manifest, scans, label) { :on_doubtful_pallet } else { :not_seen }
+}
+
 pub data Verdict {
   cases: Map<Code, Standing>,
   packs: Map<Code, Status>,
@@ -112,7 +122,17 @@ pub fn reconcile(manifest: Manifest, scans: [Scan]) -> Verdict {
         == (rules.has_lost_a_pack(manifest, scans, label) and not rules.was_opened(scans, label))
   }
 
-  claim every label in result.undeclared_unopened { not manifest.cases.has(label) }
+  claim every label, standing in result.cases { standing == due_standing(manifest, scans, label) }
+
+  claim every label: Code {
+    result.undeclared_unopened.has(label)
+      == (rules.is_undeclared_label(manifest, scans, label) and not rules.was_opened(scans, label))
+  }
+
+  claim every label: Code {
+    result.undeclared_opened.has(label)
+      == (rules.is_undeclared_label(manifest, scans, label) and rules.was_opened(scans, label))
+  }
 
   evidence = gather(manifest, scans)
 
