@@ -1,19 +1,24 @@
 // Checks the report against a slow model, starting from the text of the two files. The model is
 // written from SPEC.md and NOTES.md, and calls nothing of the program's.
+import json
 import ./manifests
 import ./reports
 import ./scans
+import ./trust { Standing }
 
-// There are few codes, so that scans often meet. Z and s6 are never declared.
-type Label = a | b | c | p | q | z
-type Serial = s1 | s2 | s3 | s4 | s5 | s6
+// There are few codes, so that scans often meet. The supplier lists them in this order, which isn't
+// alphabetical, and never declares z, y, s6 or s0.
+type Label = b | c | a | q | p | z | y
+type Serial = s3 | s1 | s5 | s2 | s4 | s6 | s0
 type CaseLabel = Label where it is :a | :b | :c
 type PalletLabel = Label where it is :p | :q
 type Step = sealed(Label) | opened(Label) | in_its_case(Serial) | found(Serial, Label?)
 
 data Delivery { homes: [CaseLabel; 5], pallets: [PalletLabel?; 3], steps: List<Step> }
 
-const case_labels: [Label] = [:a, :b, :c]
+const case_labels: [Label] = [:b, :c, :a]
+const pallet_labels: [Label] = [:q, :p]
+const undeclared_labels: [Label] = [:y, :z]  // in alphabetical order
 
 fn Delivery.home(self, serial: Serial) -> Label? { try @homes.get(Int(serial)) }
 fn Delivery.pallet(self, label: Label) -> Label? { try (try @pallets.get(Int(label))) }
@@ -56,29 +61,67 @@ fn Delivery.status(self, serial: Serial) -> Str {
   }
 }
 
+fn Delivery.standing(self, label: Label) -> Standing {
+  if @is_open(label) { return :opened }
+  if @has_stray(label) { return :lost_a_pack }
+  if @steps.has(:sealed(label)) { return :sealed }
+  if @is_trusted(label) { return :on_sealed_pallet }
+  is_doubtful = @pallet(label) is some(pallet) and (@is_open(pallet) or @has_stray(pallet))
+  if is_doubtful { :on_doubtful_pallet } else { :not_seen }
+}
+
+fn Delivery.was_seen(self, label: Label) -> Bool { @is_open(label) or @steps.has(:sealed(label)) }
+
+fn Delivery.cases_on(self, pallet: Label?) -> List<Label> {
+  case_labels.filter(label => @pallet(label) == pallet)
+}
+
+fn Delivery.packs_in(self, label: Label) -> List<Serial> {
+  Serial.all.filter(serial => @home(serial) == label)
+}
+
+// In the supplier's order.
+fn Delivery.cases(self) -> List<Label> {
+  pallet_labels.flat_map(pallet => @cases_on(pallet)) + @cases_on(none)
+}
+
+// The declared packs in the supplier's order, and then the others in alphabetical order.
 fn Delivery.packs(self, status: Str) -> List<Text> {
-  Serial.all.filter(serial => @status(serial) == status).map(serial => "{serial.name}")
+  (@cases().flat_map(label => @packs_in(label)) + [Serial.s0, :s6])
+    .filter(serial => @status(serial) == status)
+    .map(serial => "{serial.name}")
+}
+
+fn Delivery.missing_packs(self, label: Label) -> Int {
+  @packs_in(label).count(serial => @status(serial) == "missing")
+}
+
+// The unopened cases that aren't trusted, with the most missing packs first.
+fn Delivery.cases_in_doubt(self) -> List<Label> {
+  [5, 4, 3, 2, 1, 0]
+    .flat_map(count => @cases().filter(label => @missing_packs(label) == count))
+    .filter(label => not @is_open(label) and not @is_trusted(label))
 }
 
 fn Delivery.is_settled(self) -> Bool {
   Serial.all.all(serial => @status(serial) != "missing" and @status(serial) != "unexpected")
     and case_labels.all(label => @is_open(label) or @is_trusted(label))
-    and not @is_open(:z)
-    and not @steps.has(:sealed(:z))
+    and not undeclared_labels.any(label => @was_seen(label))
 }
 
+fn names(labels: [Label]) -> List<Text> { labels.map(label => "{label.name}") }
+
 fn Delivery.cases_json(self, pallet: Label?) -> Text {
-  case_labels
-    .filter(label => @pallet(label) == pallet)
+  @cases_on(pallet)
     .map(label => {
-      packs = Serial.all.filter(serial => @home(serial) == label).map(serial => "\"{serial.name}\"")
+      packs = @packs_in(label).map(serial => "\"{serial.name}\"")
       "\{\"label\": \"{label.name}\", \"packs\": [{packs.join(", ")}]}"
     })
     .join(", ")
 }
 
 fn Delivery.report(self) -> reports.Report {
-  pallets = [Label.p, Label.q].map(
+  pallets = pallet_labels.map(
     pallet => "\{\"label\": \"{pallet.name}\", \"cases\": [{@cases_json(pallet)}]}"
   )
   manifest =
@@ -95,26 +138,32 @@ fn Delivery.report(self) -> reports.Report {
 
 test "the report agrees with the model" (delivery: Delivery) {
   report = delivery.report()
-  expect report.confirmed.sorted() == delivery.packs("confirmed")
-  expect report.inferred.sorted() == delivery.packs("inferred")
-  expect report.missing.sorted() == delivery.packs("missing")
+  expect report.confirmed == delivery.packs("confirmed")
+  expect report.inferred == delivery.packs("inferred")
+  expect report.missing == delivery.packs("missing")
   expect report.unexpected == delivery.packs("unexpected")
-
   expect report.is_settled() == delivery.is_settled()
 
+  expect report.cases.keys() == names(delivery.cases())
   for label in case_labels {
-    is_in_doubt = not delivery.is_open(label) and not delivery.is_trusted(label)
-    expect report.cases_to_open.has(label.name) == (is_in_doubt and delivery.has_stray(label))
-    expect report.cases_to_find.has(label.name) == (is_in_doubt and not delivery.has_stray(label))
-    expect report.cases[label.name].missing_packs == Serial.all.count(
-      serial => delivery.home(serial) == label and delivery.status(serial) == "missing"
-    )
+    summary = report.cases[label.name]
+    expect summary.pallet == delivery.pallet(label)?.name
+    expect summary.standing == delivery.standing(label)
+    expect summary.missing_packs == delivery.missing_packs(label)
   }
 
-  z_was_sealed = delivery.steps.has(:sealed(:z))
-  expect report.cases_to_open.has("z") == (z_was_sealed and not delivery.is_open(:z))
-  expect report.undeclared_labels.join(" ")
-    == if z_was_sealed or delivery.is_open(:z) { "z" } else { "" }
+  in_doubt = delivery.cases_in_doubt()
+  undeclared = undeclared_labels.filter(label => delivery.was_seen(label))
+  expect report.cases_to_open
+    == names(in_doubt.filter(label => delivery.has_stray(label)))
+      + names(undeclared.filter(label => not delivery.is_open(label)))
+  expect report.cases_to_find == names(in_doubt.filter(label => not delivery.has_stray(label)))
+  expect report.undeclared_labels == names(undeclared)
+
+  for found in report.surprises {
+    expect Serial.from_name(found.serial) is some(serial)
+      and found.declared_in == delivery.home(serial)?.name
+  }
 
   surprises = delivery.sightings()
     .filter(((serial, place)) => delivery.home(serial) is none or delivery.home(serial) != place)
@@ -126,7 +175,9 @@ test "the report agrees with the model" (delivery: Delivery) {
 
 test "repeating and reordering the scans leaves the whole report the same" (delivery: Delivery) {
   again = Delivery { ..delivery, steps: delivery.steps.reversed() + delivery.steps }
-  expect again.report() == delivery.report()
+
+  // `==` ignores a Map's order
+  expect json.encode(again.report()) == json.encode(delivery.report())
 }
 
 // Random scans seldom settle a delivery, so this starts from sealed labels and adds a few.

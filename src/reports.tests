@@ -18,6 +18,18 @@ test "the cases to open are those that lost a pack, most missing first, and then
   expect report.cases_to_find == []
 }
 
+test "the cases to find have the most missing first, and ties keep the supplier's order" {
+  expect report_for([]).cases_to_find == ["B", "A", "C", "D"]
+}
+
+test "what wasn't declared is listed by its code, whatever order it was scanned in" {
+  labels: List<Scan> = [:sealed("Z"), :opened("Y"), :sealed("W"), :opened("X")]
+  scans = labels + [:pack("x2", none), :pack("x10", none), :pack("x3", none)]
+  report = report_for(each(scans, scans.reversed()))
+  expect report.undeclared_labels == ["W", "X", "Y", "Z"] and report.cases_to_open == ["W", "Z"]
+  expect report.unexpected == ["x10", "x2", "x3"]
+}
+
 test "a sealed case whose packs all turned up elsewhere still has to be opened" {
   report = report_for(all_sealed + [:pack("d1", none)])
   expect report.missing == [] and report.cases_to_open == ["D"]
