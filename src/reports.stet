@@ -35,28 +35,89 @@ pub fn Report.is_settled(self) -> Bool {
 
 spec fn times_in(list: [Code], code: Code) -> Int { list.count(item => item == code) }
 
-fn packs_with(verdict: Verdict, status: Status) -> List<Code> {
+spec fn is_ascending(list: [Code]) -> Bool { list.strictly_sorted((one, other) => one < other) }
+
+fn ascending(codes: [Code]) -> List<Code> {
+  proved require codes.all_distinct(code => code)
+  claim is_ascending(result)
+  claim is_permutation(result, codes)
+
+  codes.sorted()
+}
+
+fn packs_with(verdict: Verdict, status: Status, serials: [Code]) -> List<Code> {
+  proved require serials.all_distinct(serial => serial)
+  claim result == serials.filter(serial => verdict.packs.get(serial) == status)
+  claim result.all_distinct(serial => serial)
   claim every serial: Code {
-    times_in(result, serial) == if verdict.packs.get(serial) == status { 1 } else { 0 }
+    times_in(result, serial)
+      == if serials.has(serial) and verdict.packs.get(serial) == status { 1 } else { 0 }
   }
 
-  verdict.packs.keys().filter(serial => verdict.packs[serial] == status)
+  serials.filter(serial => verdict.packs[serial] == status)
+}
+
+spec fn missing_among(packs: [MapEntry<Code, Code>], verdict: Verdict, label: Code) -> Int {
+  packs.count(pack => pack.value == label and verdict.packs.get(pack.key) == :missing)
 }
 
 fn summarize_cases(manifest: Manifest, verdict: Verdict) -> Map<Code, CaseSummary> {
   claim every label: Code { result.has(label) == manifest.cases.has(label) }
-  claim every label, summary in result { verdict.cases.get(label) == summary.standing }
+  claim result.keys() == manifest.cases.keys()
+  claim every label, summary in result {
+    verdict.cases.get(label) == summary.standing and manifest.cases[label].pallet == summary.pallet
+  }
+
+  claim every label, summary in result {
+    summary.missing_packs == missing_among(manifest.case_of.entry_list(), verdict, label)
+  }
 
   var summaries = Map<Code, CaseSummary>()
   for label, case in manifest.cases {
+    invariant summaries.keys() + _rest.keys() == manifest.cases.keys()
+    invariant every _, summary in summaries { summary.missing_packs == 0 }
+
     summaries[label] = CaseSummary { pallet: case.pallet, standing: verdict.cases[label] }
   }
 
+  spec packs = manifest.case_of.entry_list()
+  spec var done = 0
   for serial, label in manifest.case_of {
+    invariant 0 <= done <= packs.size and _rest.entry_list() == packs[done..]
+    invariant summaries.keys() == manifest.cases.keys()
+    invariant every counted: Code {
+      if summaries.get(counted) is some(summary) {
+        summary.missing_packs == missing_among(packs[..done], verdict, counted)
+      }
+    }
+
+    prove packs[done].key == serial and packs[done].value == label
+    prove every counted: Code {
+      missing_among(packs[..done + 1], verdict, counted)
+        == missing_among(packs[..done], verdict, counted)
+          + Int(counted == label and verdict.packs.get(serial) == :missing)
+    }
+
     if verdict.packs[serial] == :missing { summaries[label].missing_packs += 1 }
+    spec done += 1
   }
 
   summaries
+}
+
+// Declared cases go by their missing packs and then by the supplier's order. The rest come after
+// them, by label.
+spec fn is_more_urgent(cases: Map<Code, CaseSummary>, one: Code, other: Code) -> Bool {
+  first = cases.get(one) else return not cases.has(other) and one < other
+  second = cases.get(other) else return true
+  first.missing_packs > second.missing_packs
+    or (first.missing_packs == second.missing_packs and appears_before(cases.keys(), one, other))
+}
+
+spec fn has_most_urgent_first(list: [Code], cases: Map<Code, CaseSummary>) -> Bool {
+  every later in 0..list.size {
+    every at in 0..later { is_more_urgent(cases, list[at], list[later]) }
+  }
 }
 
 // The case that could settle the most packs comes first. Ties keep the supplier's order.
@@ -65,9 +126,23 @@ fn most_missing_first(cases: Map<Code, CaseSummary>, wanted: fn(Standing) -> Boo
     result.has(label) == (cases.get(label) is some(case) and wanted(case.standing))
   }
 
+  claim has_most_urgent_first(result, cases)
+
   cases.keys()
     .filter(label => wanted(cases[label].standing))
     .sorted_by(label => -cases[label].missing_packs)
+}
+
+fn cases_to_open(cases: Map<Code, CaseSummary>, undeclared: [Code]) -> List<Code> {
+  proved require undeclared.all_distinct(label => label)
+  proved require every label in undeclared { not cases.has(label) }
+  claim every label: Code {
+    result.has(label) == (cases.get(label)?.standing == :lost_a_pack or undeclared.has(label))
+  }
+
+  claim has_most_urgent_first(result, cases)
+
+  most_missing_first(cases, standing => standing == :lost_a_pack) + ascending(undeclared)
 }
 
 fn find_surprises(manifest: Manifest, scans: [Scan]) -> List<Surprise> {
@@ -98,6 +173,15 @@ spec fn lists_exactly(list: [Code], status: Status, manifest: Manifest, scans: [
             0
           }
   }
+}
+
+spec fn missing_from(manifest: Manifest, scans: [Scan], label: Code) -> Int {
+  manifest.case_of.entry_list()
+    .count(pack => pack.value == label and trust.due_status(manifest, scans, pack.key) == :missing)
+}
+
+spec fn declared_packs_due(status: Status, manifest: Manifest, scans: [Scan]) -> [Code] {
+  manifest.case_of.keys().filter(serial => trust.due_status(manifest, scans, serial) == status)
 }
 
 pub fn build(manifest: Manifest, scans: [Scan]) -> Report {
@@ -131,22 +215,51 @@ pub fn build(manifest: Manifest, scans: [Scan]) -> Report {
 
   claim result.is_settled() == rules.is_settled(manifest, scans)
 
+  claim result.cases.keys() == manifest.cases.keys()
+  claim every label, summary in result.cases {
+    summary.pallet == manifest.cases[label].pallet
+      and summary.standing == trust.due_standing(manifest, scans, label)
+      and summary.missing_packs == missing_from(manifest, scans, label)
+  }
+
+  // The order of each list. None of them has a repeat.
+  claim has_most_urgent_first(result.cases_to_open, result.cases)
+  claim has_most_urgent_first(result.cases_to_find, result.cases)
+  claim is_ascending(result.undeclared_labels)
+  claim is_ascending(result.unexpected)
+  claim result.confirmed == declared_packs_due(:confirmed, manifest, scans)
+  claim result.inferred == declared_packs_due(:inferred, manifest, scans)
+  claim result.missing == declared_packs_due(:missing, manifest, scans)
+
   verdict = trust.reconcile(manifest, scans)
   cases = summarize_cases(manifest, verdict)
+  declared = manifest.case_of.keys()
+
+  // Without this, the order of the packs needs a long search.
+  prove every status: Status {
+    declared.filter(serial => verdict.packs.get(serial) == status)
+      == declared_packs_due(status, manifest, scans)
+  } by {
+    filter_same(
+      declared,
+      serial => verdict.packs.get(serial) == status,
+      serial => trust.due_status(manifest, scans, serial) == status,
+    )
+  }
+
   report = Report {
-    cases_to_open: most_missing_first(cases, standing => standing == :lost_a_pack)
-      + verdict.undeclared_unopened.sorted(),
+    cases_to_open: cases_to_open(cases, verdict.undeclared_unopened),
     cases_to_find: most_missing_first(
       cases,
       standing => standing is :not_seen | :on_doubtful_pallet,
     ),
-    undeclared_labels: (verdict.undeclared_unopened + verdict.undeclared_opened).sorted(),
+    undeclared_labels: ascending(verdict.undeclared_unopened + verdict.undeclared_opened),
     surprises: find_surprises(manifest, scans),
     cases,
-    confirmed: packs_with(verdict, :confirmed),
-    inferred: packs_with(verdict, :inferred),
-    missing: packs_with(verdict, :missing),
-    unexpected: packs_with(verdict, :unexpected).sorted(),
+    confirmed: packs_with(verdict, :confirmed, declared),
+    inferred: packs_with(verdict, :inferred, declared),
+    missing: packs_with(verdict, :missing, declared),
+    unexpected: ascending(packs_with(verdict, :unexpected, verdict.packs.keys())),
   }
 
   // Whatever comes first in one of these lists shows that the delivery isn't settled.

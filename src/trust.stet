@@ -134,6 +134,9 @@ pub fn reconcile(manifest: Manifest, scans: [Scan]) -> Verdict {
       == (rules.is_undeclared_label(manifest, scans, label) and rules.was_opened(scans, label))
   }
 
+  claim result.undeclared_unopened.all_distinct(label => label)
+  claim result.undeclared_opened.all_distinct(label => label)
+
   evidence = gather(manifest, scans)
 
   var cases = Map<Code, Standing>()
