@@ -145,9 +145,35 @@ fn cases_to_open(cases: Map<Code, CaseSummary>, undeclared: [Code]) -> List<Code
   most_missing_first(cases, standing => standing == :lost_a_pack) + ascending(undeclared)
 }
 
+// A scan found the pack there, and the manifest has it somewhere else or nowhere.
+spec fn Surprise.is_due(self, manifest: Manifest, scans: [Scan]) -> Bool {
+  scans.has(:pack(@serial, @found_in))
+    and @declared_in == manifest.case_of.get(@serial)
+    and (@declared_in is none or @declared_in != @found_in)
+}
+
+// By serial number and then by place, with a loose pack first.
+spec fn Surprise.goes_before(self, other: Surprise) -> Bool {
+  if @serial != other.serial { return @serial < other.serial }
+  later = other.found_in else return false
+  earlier = @found_in else return true
+  earlier < later
+}
+
+spec fn are_the_surprises(list: [Surprise], manifest: Manifest, scans: [Scan]) -> Bool {
+  (every surprise: Surprise { list.has(surprise) == surprise.is_due(manifest, scans) })
+    and list.strictly_sorted((one, other) => one.goes_before(other))
+}
+
 fn find_surprises(manifest: Manifest, scans: [Scan]) -> List<Surprise> {
+  claim are_the_surprises(result, manifest, scans)
+
   var surprises = List<Surprise>()
-  for scan in scans {
+  for at, scan in scans {
+    invariant every surprise: Surprise {
+      surprises.has(surprise) == surprise.is_due(manifest, scans[..at])
+    }
+
     :pack(serial, found_in) = scan else continue
     declared_in = manifest.case_of.get(serial)
     if declared_in is none or trust.strayed_from(manifest, serial, found_in) is not none {
@@ -158,7 +184,12 @@ fn find_surprises(manifest: Manifest, scans: [Scan]) -> List<Surprise> {
   surprises.sort_by(
     surprise => (surprise.serial[..], surprise.found_in.map(label => label[..]) else "")
   )
+  prove surprises.sorted((one, other) => one.goes_before(other))
+  prove every one in surprises { one.declared_in == manifest.case_of.get(one.serial) }
   surprises.dedup()
+  prove surprises.sorted((one, other) => one.goes_before(other))
+  prove every one in surprises { one.declared_in == manifest.case_of.get(one.serial) }
+  prove every at in 1..surprises.size { surprises[at - 1].goes_before(surprises[at]) }
   surprises
 }
 
@@ -213,6 +244,7 @@ pub fn build(manifest: Manifest, scans: [Scan]) -> Report {
     result.undeclared_labels.has(label) == rules.is_undeclared_label(manifest, scans, label)
   }
 
+  claim are_the_surprises(result.surprises, manifest, scans)
   claim result.is_settled() == rules.is_settled(manifest, scans)
 
   claim result.cases.keys() == manifest.cases.keys()
