@@ -1,4 +1,6 @@
 // Turns the verdict into the lists that staff act on. No list depends on the order of the scans.
+part reports_proofs
+
 import json { Json }
 import ./codes { Code }
 import ./manifests { Manifest }
@@ -345,4 +347,36 @@ pub proof fn settling_vouches_for_each_unseen_pack(
 pub proof fn an_undeclared_pack_never_settles(manifest: Manifest, scans: [Scan], scan: Scan) {
   require scans.has(scan), scan is :pack(serial, _) and not manifest.case_of.has(serial)
   claim if build(manifest, scans) returns report { not report.is_settled() }
+}
+
+// The whole report is the same, down to the order of each list.
+pub proof fn repeats_and_order_change_no_report(manifest: Manifest, scans: [Scan], others: [Scan]) {
+  require every scan in scans { others.has(scan) }
+  require every scan in others { scans.has(scan) }
+  claim if build(manifest, scans) returns one {
+    if build(manifest, others) returns other {
+      one == other and one.cases.keys() == other.cases.keys()
+    }
+  }
+
+  rules.only_the_set_of_scans_counts(manifest, scans, others)
+  same_packs_are_due(manifest, scans, others)
+  if build(manifest, scans) returns one {
+    if build(manifest, others) returns other {
+      prove every label, summary in one.cases { other.cases.get(label) == summary }
+      same_cases(one.cases, other.cases)
+      one_urgent_order(one.cases_to_open, other.cases_to_open, one.cases)
+      one_urgent_order(one.cases_to_find, other.cases_to_find, one.cases)
+      one_ascending_order(one.undeclared_labels, other.undeclared_labels)
+      prove every serial: Code {
+        times_in(one.unexpected, serial) == times_in(other.unexpected, serial)
+      }
+
+      one_ascending_order(one.unexpected, other.unexpected)
+      same_surprises(one.surprises, other.surprises, manifest, scans, others)
+      prove identical(one.confirmed, other.confirmed)
+      prove identical(one.inferred, other.inferred)
+      prove identical(one.missing, other.missing)
+    }
+  }
 }

@@ -87,3 +87,17 @@ pub spec fn is_settled(manifest: Manifest, scans: [Scan]) -> Bool {
     })
     and (every label: Code { not is_undeclared_label(manifest, scans, label) })
 }
+
+pub proof fn only_the_set_of_scans_counts(manifest: Manifest, scans: [Scan], others: [Scan]) {
+  require every scan in scans { others.has(scan) }
+  require every scan in others { scans.has(scan) }
+  claim every code: Code { was_scanned(scans, code) == was_scanned(others, code) }
+  claim every code: Code {
+    was_seen_sealed(scans, code) == was_seen_sealed(others, code)
+  }
+
+  claim every code: Code { was_opened(scans, code) == was_opened(others, code) }
+  claim every code: Code {
+    has_lost_a_pack(manifest, scans, code) == has_lost_a_pack(manifest, others, code)
+  }
+}

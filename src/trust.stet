@@ -192,20 +192,5 @@ pub proof fn repeats_and_order_change_nothing(
     }
   }
 
-  prove every code: Code {
-    rules.was_scanned(some_scans, code) == rules.was_scanned(others, code)
-  }
-
-  prove every code: Code {
-    rules.was_seen_sealed(some_scans, code) == rules.was_seen_sealed(others, code)
-  }
-
-  prove every code: Code {
-    rules.was_opened(some_scans, code) == rules.was_opened(others, code)
-  }
-
-  prove every code: Code {
-    rules.has_lost_a_pack(manifest, some_scans, code)
-      == rules.has_lost_a_pack(manifest, others, code)
-  }
+  rules.only_the_set_of_scans_counts(manifest, some_scans, others)
 }

@@ -1,0 +1,72 @@
+// Lemmas which show that the claims on `build` leave room for just one report.
+part of reports
+
+proof fn same_packs_are_due(manifest: Manifest, scans: [Scan], others: [Scan]) {
+  require every scan in scans { others.has(scan) }
+  require every scan in others { scans.has(scan) }
+  claim every serial: Code {
+    trust.due_status(manifest, scans, serial) == trust.due_status(manifest, others, serial)
+  }
+
+  claim every status: Status {
+    declared_packs_due(status, manifest, scans) == declared_packs_due(status, manifest, others)
+  } by {
+    filter_same(
+      manifest.case_of.keys(),
+      serial => trust.due_status(manifest, scans, serial) == status,
+      serial => trust.due_status(manifest, others, serial) == status,
+    )
+  }
+
+  claim every label: Code {
+    missing_from(manifest, scans, label) == missing_from(manifest, others, label)
+  }
+
+  rules.only_the_set_of_scans_counts(manifest, scans, others)
+}
+
+proof fn same_cases(one: Map<Code, CaseSummary>, other: Map<Code, CaseSummary>) {
+  require one.keys() == other.keys()
+  require every label, summary in one { other.get(label) == summary }
+  claim one == other
+  claim every a: Code {
+    every b: Code { is_more_urgent(one, a, b) == is_more_urgent(other, a, b) }
+  }
+}
+
+proof fn one_urgent_order(one: [Code], other: [Code], cases: Map<Code, CaseSummary>) {
+  require has_most_urgent_first(one, cases), has_most_urgent_first(other, cases)
+  require every label: Code { one.has(label) == other.has(label) }
+  claim identical(one, other)
+
+  prove every a: Code {
+    every b: Code {
+      not (is_more_urgent(cases, a, b) and is_more_urgent(cases, b, a))
+    }
+  }
+
+  same_members_sorted(one, other, (a, b) => is_more_urgent(cases, a, b))
+}
+
+proof fn one_ascending_order(one: [Code], other: [Code]) {
+  require is_ascending(one), is_ascending(other)
+  require every code: Code { one.has(code) == other.has(code) }
+  claim identical(one, other)
+
+  same_members_sorted(one, other, (a, b) => a < b)
+}
+
+proof fn same_surprises(
+  one: [Surprise],
+  other: [Surprise],
+  manifest: Manifest,
+  scans: [Scan],
+  others: [Scan],
+) {
+  require every scan in scans { others.has(scan) }
+  require every scan in others { scans.has(scan) }
+  require are_the_surprises(one, manifest, scans), are_the_surprises(other, manifest, others)
+  claim identical(one, other)
+
+  same_members_sorted(one, other, (a, b) => a.goes_before(b))
+}
