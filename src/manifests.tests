@@ -50,3 +50,83 @@ test "refuses a file of another shape" {
 
   expect parse(source) fails json.Error { .. }
 }
+
+// Each code in a generated listing is new, unless a `Flaw` blanks it or repeats an earlier one.
+type Few<T> = List<T> where it.size <= 4
+type PackCount = Int where 0 <= it <= 5
+type Flaw = blank | repeat(earlier: u8)
+type Padding = Text where it is "" | " " | "\t" | "\u{a0}\u{3000}"
+
+type Supplier { padding: Padding, flaw: (u8, Flaw)?, codes: List<Text> = [], is_valid: Bool = true }
+
+fn Supplier.next_code(edit self) -> Text {
+  var code = "{99 - @codes.size}é"
+  if @flaw is some((at, flaw)) and at % 32 == @codes.size and @codes.size > 0 {
+    @is_valid = false
+    code = if flaw is :repeat(earlier) { @codes[earlier % @codes.size] } else { "" }
+  }
+
+  @codes.push(code)
+  code
+}
+
+fn Supplier.pad(self, code: Str) -> Text {
+  if @codes.size % 2 == 0 { "{@padding}{code}" } else { "{code}{@padding}" }
+}
+
+// Adds a line to `expected` for each case, and one for each pack.
+fn Supplier.list_cases(
+  edit self,
+  sizes: [PackCount],
+  pallet: Str,
+  edit expected: List<Text>,
+) -> List<ListedCase> {
+  var cases = List<ListedCase>()
+  for size in sizes {
+    label = @next_code()
+    expected.push("case {label} on {pallet}")
+    var case = ListedCase { label: @pad(label), packs: [] }
+    for _ in 0..size {
+      serial = @next_code()
+      expected.push("pack {serial} in {label}")
+      case.packs.push(@pad(serial))
+    }
+
+    cases.push(case)
+  }
+
+  cases
+}
+
+test "a listing is read in full, unless it has a blank or repeated code" (
+  pallets: Few<Few<PackCount>>,
+  loose: Few<PackCount>,
+  padding: Padding,
+  flaw: (u8, Flaw)?,
+) {
+  var supplier = Supplier { padding, flaw }, listing = Listing {}, expected = List<Text>()
+  for sizes in pallets {
+    label = supplier.next_code()
+    expected.push("pallet {label}")
+    written = supplier.pad(label)
+    listing.pallets.push(ListedPallet {
+      label: written,
+      cases: supplier.list_cases(sizes, label, edit expected),
+    })
+  }
+
+  listing.cases = supplier.list_cases(loose, "nothing", edit expected)
+  source = json.encode(listing)
+  if not supplier.is_valid {
+    expect refusal(source) != "accepted"
+    return
+  }
+
+  manifest = parse(source)
+  found = manifest.pallets.map(label => "pallet {label}")
+    + manifest.cases.map(
+      (label, case) => "case {label} on {case.pallet.map(on => on[..]) else "nothing"}"
+    )
+    + manifest.case_of.map((serial, label) => "pack {serial} in {label}")
+  expect found.sorted() == expected.sorted()
+}
