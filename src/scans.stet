@@ -34,7 +34,38 @@ fn check_label(manifest: Manifest, label: Code) {
   if manifest.kind_of(label) == :pack { fail Problem.not_a_container(label) }
 }
 
+spec fn is_word(cell: [u8], word: Str) -> Bool { cell.trim().lower_ascii() == word }
+
+// None stands for a blank cell.
+spec fn holds_code(cell: [u8], code: Code?) -> Bool {
+  any written: Text { written.bytes == cell and codes.parse(written) == code }
+}
+
+spec fn Scan.is_written_as(self, word: [u8], code: [u8], place: [u8]) -> Bool {
+  match self {
+    :sealed(label) =>
+      is_word(word, "sealed") and holds_code(code, label) and holds_code(place, none)
+    :opened(label) =>
+      is_word(word, "opened") and holds_code(code, label) and holds_code(place, none)
+    :pack(serial, found_in) =>
+      is_word(word, "pack") and holds_code(code, serial) and holds_code(place, found_in)
+  }
+}
+
+// The scan takes no declared pack for a container, and no declared container for a pack.
+spec fn Scan.fits(self, manifest: Manifest) -> Bool {
+  match self {
+    :sealed(label) | :opened(label) => not manifest.case_of.has(label)
+    :pack(serial, found_in) => not manifest.cases.has(serial)
+      and not manifest.pallets.has(serial)
+      and not (found_in is some(label) and manifest.case_of.has(label))
+  }
+}
+
 fn parse_row(manifest: Manifest, word: Str, written_code: Str, written_place: Str) -> Scan {
+  claim if succeeds { result.is_written_as(word, written_code, written_place) }
+  claim if succeeds { result.fits(manifest) }
+
   code = codes.parse(written_code) else fail Problem.blank_code
   found_in = codes.parse(written_place)
   scan: Scan = match word.trim().lower_ascii() {
@@ -66,16 +97,69 @@ fn column(reader: csv.Reader, name: Str) -> Int {
     else fail InvalidRow { line: reader.line, problem: :missing_column(name) }
 }
 
+// Each row below the header is one scan, in the file's order.
+pub spec fn are_read_from(scans: [Scan], text: Str) -> Bool {
+  rows = csv.table_of(csv.without_bom(text, true), ',')
+  rows.size == scans.size + 1 and any scan_at in 0..rows[0].size {
+    any code_at in 0..rows[0].size {
+      any place_at in 0..rows[0].size {
+        is_word(rows[0][scan_at], "scan")
+          and is_word(rows[0][code_at], "code")
+          and is_word(rows[0][place_at], "found_in")
+          and are_written_in(scans, rows[1..], scan_at, code_at, place_at)
+      }
+    }
+  }
+}
+
+spec fn are_written_in(
+  scans: [Scan],
+  rows: [List<List<u8>>],
+  scan_at: Int,
+  code_at: Int,
+  place_at: Int,
+) -> Bool {
+  scans.size <= rows.size and every at, scan in scans {
+    rows[at].get(scan_at) is some(word)
+      and rows[at].get(code_at) is some(code)
+      and rows[at].get(place_at) is some(place)
+      and scan.is_written_as(word, code, place)
+  }
+}
+
 // One bad row refuses the whole file, since it might be the scan that withdraws a case's trust.
 pub fn parse(text: Str, manifest: Manifest) -> List<Scan> {
+  claim if succeeds { are_read_from(result, text) }
+  claim if succeeds {
+    every scan in result { scan.fits(manifest) }
+  }
+
   var reader = csv.named_reader(text, ',')
+  spec body = csv.without_bom(text, true)
+  spec rows = csv.table_of(body, ',')
+  spec names = reader.names
+  proof csv.table_splits_at_first_record(names, body, ',')
   reader.rename_columns(name => name.trim().lower_ascii())
+  prove reader.names.size == names.size
+  prove every at, name in reader.names { name == names[at].trim().lower_ascii() }
   scan_at = column(reader, "scan")
   code_at = column(reader, "code")
   place_at = column(reader, "found_in")
 
   var scans = List<Scan>()
+  prove rows.size > 0 and rows[0].size == names.size
+  prove is_word(rows[0][scan_at], "scan")
+    and is_word(rows[0][code_at], "code")
+    and is_word(rows[0][place_at], "found_in")
   while reader.next() {
+    invariant reader.separator_byte() == ','
+      and not reader.is_exact()
+      and reader.names.size == names.size
+    invariant scans.size < rows.size
+      and rows[scans.size + 1..] == csv.table_of(reader.remaining(), ',')
+    invariant are_written_in(scans, rows[1..], scan_at, code_at, place_at)
+    invariant every scan in scans { scan.fits(manifest) }
+
     row = reader.row
     scan = parse_row(manifest, row[scan_at], row[code_at], row[place_at]) catch problem {
       fail InvalidRow { line: reader.line, problem }

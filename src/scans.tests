@@ -49,3 +49,80 @@ test "refuses a label that's scanned as a pack, and a pack that's used as a labe
   expect refusal(header + each("sealed,1,", "opened,1,", "pack,2,1"))
     == "2: the manifest declares 1 as a pack, not a case or a pallet"
 }
+
+type Column = scan | code | found_in | note
+
+type Odd = Text
+  where it is "Z" | "z" | "007" | "a,b" | "say \"when\"" | "two\nlines" | "#1" | "scan" | "é"
+
+type Entry = sealed(Odd) | opened(Odd) | pack(Odd, Odd?)
+
+// How a scanner or a spreadsheet might write the file.
+data Style {
+  has_bom: Bool,
+  has_crlf: Bool,
+  quotes_all: Bool,
+  is_padded: Bool,
+  has_blank_lines: Bool,
+  ends_last_line: Bool,
+}
+
+fn Entry.scan(self) -> Scan {
+  match self {
+    :sealed(label) => :sealed(label)
+    :opened(label) => :opened(label)
+    :pack(serial, some(label)) => :pack(serial, label)
+    :pack(serial, none) => :pack(serial, none)
+  }
+}
+
+fn Entry.cell(self, column: Column) -> Text {
+  cells: [Text; 4] = match self {
+    :sealed(label) => ["sealed", label, "", ""]
+    :opened(label) => ["OPENED", label, "", "sealed"]
+    :pack(serial, place) => [
+      "Pack",
+      serial,
+      place.map(label => label[..]) else "",
+      "dented, \"a bit\"",
+    ]
+  }
+
+  cells[Int(column)]
+}
+
+fn Style.cell(self, value: Str) -> Text {
+  padded = if @is_padded { " {value}\t" } else { "{value}" }
+  needs_quotes = @quotes_all or value.has(',') or value.has('"') or value.has('\n')
+  if needs_quotes { "\"{padded.replace("\"", "\"\"")}\"" } else { padded }
+}
+
+fn Style.file(self, rows: [List<Text>]) -> Text {
+  ending = if @has_crlf { "\r\n" } else { "\n" }
+  lines = rows.map(row => row.map(value => @cell(value)).join(","))
+  [
+    if @has_bom { "\u{feff}" } else { "" },
+    lines.join(ending.repeat(if @has_blank_lines { 2 } else { 1 })),
+    if @ends_last_line { ending } else { "" },
+  ].join("")
+}
+
+test "every row is read, however the file is written" (
+  entries: List<Entry>,
+  style: Style,
+  ranks: [u8; 4],
+) {
+  columns = Column.all.sorted_by(column => ranks[Int(column)])
+  headings: List<Text> = columns.map(column => "{column.name}")
+  rows = entries.map(entry => columns.map(column => entry.cell(column)))
+  expect read_scans(style.file([headings] + rows)) == entries.map(entry => entry.scan())
+}
+
+test "refuses a file in which rows could hide" {
+  rows = each("sealed,\"A,\npack,1,\n", "sealed,A,\rpack,1,\r", "sealed,A,,pack,1,\n")
+  expect read_scans(header + rows) fails csv.ParseError { line: 2, .. }
+  expect read_scans("scan,code,found_in, Code\npack,1,A,2") fails csv.ParseError {
+    kind: :duplicate_column,
+    ..,
+  }
+}
