@@ -26,6 +26,10 @@ type ScanFiles = List<cli.File> where it.size > 0
 data InvalidFile { name: Text, reason: Text }
 
 fn read_manifest(file: cli.File) -> Manifest {
+  claim if succeeds {
+    any io.read(path, _) returned source { path == file.path() and result.is_read_from(source) }
+  }
+
   manifests.parse(io.read(file.path())) catch e {
     reason = match e {
       io.Error(cause) => "{cause.reason}"
@@ -38,6 +42,12 @@ fn read_manifest(file: cli.File) -> Manifest {
 }
 
 fn read_scans(file: cli.File, manifest: Manifest) -> List<Scan> {
+  claim if succeeds {
+    any io.read_text(path, _) returned text {
+      path == file.path() and scans.are_read_from(result, text)
+    }
+  }
+
   scans.parse(io.read_text(file.path()), manifest) catch e {
     reason = match e {
       io.Error(cause) => "{cause.reason}"
@@ -49,8 +59,60 @@ fn read_scans(file: cli.File, manifest: Manifest) -> List<Scan> {
   }
 }
 
+fn read_all_scans(files: [cli.File], manifest: Manifest) -> List<Scan> {
+  // No row of any file is dropped, and no scan comes from anywhere else.
+  claim if succeeds {
+    every file in files {
+      any read_scans(opened, _) returned rows {
+        identical(opened, file) and every row in rows { result.has(row) }
+      }
+    }
+  }
+
+  claim if succeeds {
+    every scan in result {
+      any read_scans(_, _) returned rows { rows.has(scan) }
+    }
+  }
+
+  claim before read_scans(opened, _) {
+    any file in files { identical(opened, file) }
+  }
+
+  var all = List<Scan>()
+  for at, file in files {
+    invariant every done in files[..at] {
+      any read_scans(opened, _) returned rows {
+        identical(opened, done) and every row in rows { all.has(row) }
+      }
+    }
+
+    invariant every scan in all {
+      any read_scans(_, _) returned rows { rows.has(scan) }
+    }
+
+    all.append(read_scans(file, manifest))
+  }
+
+  all
+}
+
 // Returns whether the delivery is settled.
 fn run(options: Options) -> Bool {
+  // The report is built from the manifest that was named, and from the rows of all the scan files.
+  claim before reports.build(declared, _) {
+    any read_manifest(file) returned found {
+      identical(file, options.manifest) and identical(found, declared)
+    }
+  }
+
+  claim before reports.build(_, scanned) {
+    any read_all_scans(files, _) returned found {
+      identical(files, options.scan_files) and found == scanned
+    }
+  }
+
+  claim reports.build.calls.size <= 1
   claim if succeeds {
     any reports.build(declared, scanned) returned _ {
       result == rules.is_settled(declared, scanned)
@@ -60,7 +122,7 @@ fn run(options: Options) -> Bool {
   claim if succeeds { io.write_stdout returned _ }
 
   manifest = read_manifest(options.manifest)
-  report = reports.build(manifest, options.scan_files.flat_map(file => read_scans(file, manifest)))
+  report = reports.build(manifest, read_all_scans(options.scan_files, manifest))
   output = if options.as_json {
     "{json.encode(report)}\n"
   } else {

@@ -1,5 +1,6 @@
 // These tests run the real main on a simulated machine.
 import server/scenarios { CommandResult, run_command, write_file }
+import ./model { Delivery }
 
 const example_manifest: [u8] = embed "../example/manifest.json"
 const example_scans: [u8] = embed "../example/scans.csv"
@@ -85,6 +86,38 @@ test "files of scans add up, in any order and however often they're named" with 
   })
 }
 
+test "rows give the same report however they're spread over files" (
+  delivery: Delivery,
+  cuts: [u8; 2],
+) with scenarios {
+  rows = delivery.rows()
+  ends = cuts.map(cut => cut % (rows.size + 1)).sorted()
+  with_example(() => {
+    write_file("listing.json", delivery.listing())
+    write_file("1.csv", header + rows[..ends[0]].join(""))
+    write_file("2.csv", header + rows[ends[0]..ends[1]].join(""))
+    write_file("3.csv", header + rows[ends[1]..].join(""))
+    expect run_command("--json listing.json 2.csv 3.csv 1.csv") == CommandResult {
+      exit_code: if delivery.is_settled() { 0 } else { 1 },
+      stdout: "{json.encode(delivery.report())}\n",
+    }
+  })
+}
+
+test "a stray pack is noticed in any one of many files" with scenarios {
+  stray_in = each(0..4)
+  with_example(() => {
+    for number in 0..4 {
+      stray = if number == stray_in { "pack,S21," } else { "" }
+      write_file("{number}.csv", header + "sealed,P1,\nsealed,P2,\nsealed,C5,\n" + stray)
+    }
+
+    result = run_command("manifest.json 0.csv 1.csv 2.csv 3.csv")
+    expect result.stdout.starts_with("Packs: 1 confirmed, 5 inferred, 4 missing, 0 unexpected\n")
+    expect result.exit_code == 1
+  })
+}
+
 test "only a settled delivery exits with 0" with scenarios {
   with_example(() => {
     labels = header + "sealed,P1,\nsealed,P2,\nsealed,C5,\n"
@@ -151,6 +184,9 @@ test "one bad file of scans stops the report" with scenarios {
     write_file("bad.csv", header + "pack,S11")
     expect run_command("manifest.json scans.csv bad.csv")
       == refused("bad.csv: line 2: a row has a different number of cells than the header")
+
+    write_file("bad.csv", concat([header, "pack,S1", [0xff], ",\n"]))
+    expect run_command("manifest.json bad.csv scans.csv") == refused("bad.csv: it isn't UTF-8 text")
     expect run_command("manifest.json").exit_code == 2
   })
 }

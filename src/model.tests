@@ -8,13 +8,13 @@ import ./trust { Standing }
 
 // There are few codes, so that scans often meet. The supplier lists them in this order, which isn't
 // alphabetical, and never declares z, y, s6 or s0.
-type Label = b | c | a | q | p | z | y
-type Serial = s3 | s1 | s5 | s2 | s4 | s6 | s0
-type CaseLabel = Label where it is :a | :b | :c
-type PalletLabel = Label where it is :p | :q
-type Step = sealed(Label) | opened(Label) | in_its_case(Serial) | found(Serial, Label?)
+pub type Label = b | c | a | q | p | z | y
+pub type Serial = s3 | s1 | s5 | s2 | s4 | s6 | s0
+pub type CaseLabel = Label where it is :a | :b | :c
+pub type PalletLabel = Label where it is :p | :q
+pub type Step = sealed(Label) | opened(Label) | in_its_case(Serial) | found(Serial, Label?)
 
-data Delivery { homes: [CaseLabel; 5], pallets: [PalletLabel?; 3], steps: List<Step> }
+pub data Delivery { homes: [CaseLabel; 5], pallets: [PalletLabel?; 3], steps: List<Step> }
 
 const case_labels: [Label] = [:b, :c, :a]
 const pallet_labels: [Label] = [:q, :p]
@@ -103,7 +103,7 @@ fn Delivery.cases_in_doubt(self) -> List<Label> {
     .filter(label => not @is_open(label) and not @is_trusted(label))
 }
 
-fn Delivery.is_settled(self) -> Bool {
+pub fn Delivery.is_settled(self) -> Bool {
   Serial.all.all(serial => @status(serial) != "missing" and @status(serial) != "unexpected")
     and case_labels.all(label => @is_open(label) or @is_trusted(label))
     and not undeclared_labels.any(label => @was_seen(label))
@@ -120,20 +120,25 @@ fn Delivery.cases_json(self, pallet: Label?) -> Text {
     .join(", ")
 }
 
-fn Delivery.report(self) -> reports.Report {
+pub fn Delivery.listing(self) -> Text {
   pallets = pallet_labels.map(
     pallet => "\{\"label\": \"{pallet.name}\", \"cases\": [{@cases_json(pallet)}]}"
   )
-  manifest =
-    manifests.parse("\{\"pallets\": [{pallets.join(", ")}], \"cases\": [{@cases_json(none)}]}")
-  rows = @steps.map(step => match step {
+  "\{\"pallets\": [{pallets.join(", ")}], \"cases\": [{@cases_json(none)}]}"
+}
+
+pub fn Delivery.rows(self) -> List<Text> {
+  @steps.map(step => match step {
     :sealed(label) => "sealed,{label.name},\n"
     :opened(label) => "opened,{label.name},\n"
     :in_its_case(serial) => "pack,{serial.name},{@home(serial)?.name else ""}\n"
     :found(serial, place) => "pack,{serial.name},{place?.name else ""}\n"
   })
+}
 
-  reports.build(manifest, scans.parse("scan,code,found_in\n" + rows.join(""), manifest))
+pub fn Delivery.report(self) -> reports.Report {
+  manifest = manifests.parse(@listing())
+  reports.build(manifest, scans.parse("scan,code,found_in\n" + @rows().join(""), manifest))
 }
 
 test "the report agrees with the model" (delivery: Delivery) {
