@@ -1,0 +1,82 @@
+import ./manifests
+import ./model { Delivery }
+
+// Reads a printed report back. Each row has its cells joined by `|`, under its section's heading.
+fn read_sections(text: Str) -> List<(Text, List<Text>)> {
+  var sections = List<(Text, List<Text>)>()
+  for line in text.lines() {
+    if line.starts_with("  ") {
+      cells = line.split_text("  ").map(cell => cell.trim()).filter(cell => cell != "")
+      sections[sections.size - 1].1.push(cells.join("|"))
+    } else if line != "" {
+      sections.push((line, []))
+    }
+  }
+
+  sections
+}
+
+const wording: Map<Standing, Text> = Map.of_pairs([
+  (Standing.sealed, "seen sealed"),
+  (Standing.on_sealed_pallet, "on a sealed pallet"),
+  (Standing.opened, "opened"),
+  (Standing.lost_a_pack, "a pack was found outside it"),
+  (Standing.on_doubtful_pallet, "its pallet is no longer trusted"),
+  (Standing.not_seen, "not seen"),
+])
+
+fn or_else(prefix: Str, code: Code?, otherwise: Str) -> Text {
+  if code is some(known) { "{prefix} {known}" } else { otherwise }
+}
+
+fn case_lines(report: Report, labels: [Code]) -> List<Text> {
+  labels.map(label => {
+    case = report.cases.get(label) else return "{label}|not declared"
+    place = or_else("on", case.pallet, "no pallet")
+    "{label}|{place}|{case.missing_packs} missing|{wording[case.standing]}"
+  })
+}
+
+test "the text has each of the report's lists under its own heading" (delivery: Delivery) {
+  manifest = manifests.parse(delivery.listing())
+  report = delivery.report()
+  trusted = report.cases.filter((_, case) => case.standing is :sealed | :on_sealed_pallet).keys()
+  lists: List<(Text, List<Text>)> = [
+    ("Cases to open next", case_lines(report, report.cases_to_open)),
+    ("Cases to find and scan", case_lines(report, report.cases_to_find)),
+    ("Undeclared labels", report.undeclared_labels.map(label => "{label}")),
+    (
+      "Surprises",
+      report.surprises.map(found => {
+        declared = or_else("declared in", found.declared_in, "not declared")
+        "{found.serial}|{declared}|{or_else("found in", found.found_in, "found loose")}"
+      }),
+    ),
+    ("Trusted cases", case_lines(report, trusted)),
+    ("Unexpected packs", report.unexpected.map(serial => "{serial}")),
+    (
+      "Missing packs",
+      report.missing.map(serial => {
+        label = manifest.case_of[serial]
+        "{serial}|declared in {label}|(case: {wording[report.cases[label].standing]})"
+      }),
+    ),
+    (
+      "Confirmed packs",
+      report.confirmed.map(serial => "{serial}|declared in {manifest.case_of[serial]}"),
+    ),
+    (
+      "Inferred packs",
+      report.inferred.map(serial => "{serial}|declared in {manifest.case_of[serial]}"),
+    ),
+  ]
+
+  totals = "Packs: {report.confirmed.size} confirmed, {report.inferred.size} inferred, "
+    + "{report.missing.size} missing, {report.unexpected.size} unexpected"
+  var expected: List<(Text, List<Text>)> = [(totals, [])]
+  for (title, rows) in lists {
+    if not rows.is_empty() { expected.push(("{title} ({rows.size})", rows)) }
+  }
+
+  expect read_sections(render(report, manifest)) == expected
+}
