@@ -80,20 +80,7 @@ fn read_all_scans(files: [cli.File], manifest: Manifest) -> List<Scan> {
   }
 
   var all = List<Scan>()
-  for at, file in files {
-    invariant every done in files[..at] {
-      any read_scans(opened, _) returned rows {
-        identical(opened, done) and every row in rows { all.has(row) }
-      }
-    }
-
-    invariant every scan in all {
-      any read_scans(_, _) returned rows { rows.has(scan) }
-    }
-
-    all.append(read_scans(file, manifest))
-  }
-
+  for file in files { all.append(read_scans(file, manifest)) }
   all
 }
 

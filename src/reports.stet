@@ -363,7 +363,12 @@ pub proof fn repeats_and_order_change_no_report(manifest: Manifest, scans: [Scan
   same_packs_are_due(manifest, scans, others)
   if build(manifest, scans) returns one {
     if build(manifest, others) returns other {
-      prove every label, summary in one.cases { other.cases.get(label) == summary }
+      // Without this and the next step, the proof needs a long search.
+      prove every label: Code {
+        trust.due_standing(manifest, scans, label) == trust.due_standing(manifest, others, label)
+      }
+
+      prove every label: Code { one.cases.has(label) == other.cases.has(label) }
       same_cases(one.cases, other.cases)
       one_urgent_order(one.cases_to_open, other.cases_to_open, one.cases)
       one_urgent_order(one.cases_to_find, other.cases_to_find, one.cases)

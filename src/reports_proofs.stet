@@ -21,8 +21,6 @@ proof fn same_packs_are_due(manifest: Manifest, scans: [Scan], others: [Scan]) {
   claim every label: Code {
     missing_from(manifest, scans, label) == missing_from(manifest, others, label)
   }
-
-  rules.only_the_set_of_scans_counts(manifest, scans, others)
 }
 
 proof fn same_cases(one: Map<Code, CaseSummary>, other: Map<Code, CaseSummary>) {
@@ -38,12 +36,6 @@ proof fn one_urgent_order(one: [Code], other: [Code], cases: Map<Code, CaseSumma
   require has_most_urgent_first(one, cases), has_most_urgent_first(other, cases)
   require every label: Code { one.has(label) == other.has(label) }
   claim identical(one, other)
-
-  prove every a: Code {
-    every b: Code {
-      not (is_more_urgent(cases, a, b) and is_more_urgent(cases, b, a))
-    }
-  }
 
   same_members_sorted(one, other, (a, b) => is_more_urgent(cases, a, b))
 }
