@@ -53,5 +53,16 @@ sed -n '/^Unexpected packs/,$p' report | awk '/^  / { print $1 }' > listed
 expect_exit 1 "$PROGRAM" --json manifest.json scans.csv > report.json
 grep -qF '{"cases_to_open":["C9999"],' report.json
 
+# The pallets' labels alone settle the delivery. With the other rows in a second file, and
+# backwards, the report is the first one again.
+head -n 101 scans.csv > labels.csv
+expect_exit 0 "$PROGRAM" manifest.json labels.csv > settled
+[ "$(head -n 1 settled)" = "Packs: 0 confirmed, 1000000 inferred, 0 missing, 0 unexpected" ]
+
+awk 'NR == 1; NR > 101 { rows[NR] = $0 } END { for (n = NR; n > 101; n--) print rows[n] }' \
+  scans.csv > packs.csv
+expect_exit 1 "$PROGRAM" manifest.json packs.csv labels.csv > again
+cmp report again
+
 # A report that couldn't be written mustn't pass for a verdict.
 [ ! -c /dev/full ] || expect_exit 2 "$PROGRAM" manifest.json scans.csv > /dev/full
