@@ -99,6 +99,10 @@ fn run(options: Options) -> Bool {
     }
   }
 
+  claim before reports.build(declared, scanned) {
+    every scan in scanned { scan.fits(declared) }
+  }
+
   claim reports.build.calls.size <= 1
   claim if succeeds {
     any reports.build(declared, scanned) returned _ {

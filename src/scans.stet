@@ -53,7 +53,7 @@ spec fn Scan.is_written_as(self, word: [u8], code: [u8], place: [u8]) -> Bool {
 }
 
 // The scan takes no declared pack for a container, and no declared container for a pack.
-spec fn Scan.fits(self, manifest: Manifest) -> Bool {
+pub spec fn Scan.fits(self, manifest: Manifest) -> Bool {
   match self {
     :sealed(label) | :opened(label) => not manifest.case_of.has(label)
     :pack(serial, found_in) => not manifest.cases.has(serial)
