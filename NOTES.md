@@ -24,8 +24,14 @@
 4. Once a pack turns up outside its case, nothing in that case is inferred, whatever else is scanned.
 5. Every unopened case that has lost a pack is on the list to open next.
 6. Scanning something again, or in another order, changes nothing.
+7. A delivery is settled exactly when every declared pack is confirmed or inferred, every declared
+   case is opened or trusted, and nothing undeclared was scanned. Only then does a report exit with 0.
+8. The report is made from every pack in the manifest and every row of every scan file. A file that
+   can't be read in full stops it.
 
 ## Other rules
 
 - A pack that was scanned both in its own case and elsewhere still counts as having strayed, since
   a second scan can't be told from a second pack with a copied serial number.
+- A declared case with no packs still has to be seen before the delivery is settled. A pallet
+  needn't be, if each of its cases was.

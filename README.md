@@ -62,7 +62,8 @@ A case or a pallet is *intact* if it wasn't opened and none of its packs was fou
 pack's case. A case is *trusted* if it's intact and was seen sealed, by its own label or by that of an
 intact pallet. The cases to open are the unopened ones that lost a pack, those with the most missing
 packs first, and then any sealed container that wasn't declared. Other unopened cases that aren't
-trusted only need their labels scanned.
+trusted only need their labels scanned. A *surprise* is a place where a pack was found although it
+wasn't declared there.
 
 In JSON, a case's `standing` is `sealed` or `on_sealed_pallet` if it's trusted, and otherwise `opened`,
 `lost_a_pack`, `on_doubtful_pallet` or `not_seen`. `pallet`, `declared_in` and `found_in` are left out
@@ -70,14 +71,38 @@ where there's none.
 
 ## What's proved, and what's tested
 
-Proved, for any manifest and scans once they've been read:
+Proved, for every run that gets as far as a report:
 
-- Each pack that was declared or scanned is in exactly one of the four lists, once, as the table
-  above says. Nothing else is in them.
-- No pack is inferred once another pack from its case has been scanned, anywhere.
-- Repeating or reordering scans changes no pack's status.
-- A declared case is on the list to open exactly when it's unopened and has lost a pack.
+- **Nothing in the files is lost.** Each pack in the manifest is kept in its own case, and each case
+  on its own pallet. Each row of each scan file counts as the scan that it says. Nothing is added. No
+  code is blank or declared twice, and no declared label is scanned as a pack, or the reverse.
+- **Each pack counts once.** Every pack that was declared or scanned is in exactly one of the four
+  lists, as the table above says, and nothing else is in them. No pack is inferred once another pack
+  from its case has been scanned, anywhere.
+- **The rest of the report follows the rules above.** That covers the cases to open and to find, the
+  undeclared labels, the surprises, and each case's pallet, standing and number of missing packs.
+- **Each list is in order, with no repeats.** Declared packs and cases keep the supplier's order,
+  except that those to open or find have the most missing packs first. Unexpected packs, undeclared
+  labels and surprises go by their codes.
+- **Repeating or reordering scans changes nothing in the report,** not even the order of a list.
+- **Exit code 0 means settled.** Once the report is written, the code is 0 if every declared pack was
+  scanned or is in a trusted case, every declared case was opened or is trusted, and nothing
+  undeclared was scanned. Otherwise it's 1. So after a 0, each pack that nobody scanned is in an
+  unopened case that was seen sealed, by its own label or its pallet's, and no pack of that case was
+  scanned anywhere. If reading a file or writing the report fails, the code is 2.
 
-Only tested: reading the files, the report's other lists and counts, the order of each list, printing
-it as text or JSON, and the exit codes. One test compares the report with a slow model on generated
-deliveries, and another runs a million packs, which takes about a second and 320 MB.
+The proofs rely on Stet's libraries to read files and to parse JSON, CSV and spaces. They stop at the
+report's contents, before it's printed, and say nothing of a run that panics or runs out of memory.
+They can't tell whether the scans are true, or whether staff recorded a pack's `found_in`.
+
+Only tested:
+
+- that valid files are accepted, the names of the manifest's fields, and the message for a bad file
+- printing the report as text or JSON, including the text's totals and its list of trusted cases
+- reading the command line, where `--help` also exits with 0
+
+Generated deliveries are compared with a slow model, down to the order of each list, and are run
+through the whole command. A script runs a million packs, which takes about a second and 300 MB.
+
+Checked at run time: a few lookups and indexes, such as that of a declared pack's status. If one
+failed, the command would panic and exit with 101.
