@@ -190,3 +190,12 @@ test "one bad file of scans stops the report" with scenarios {
     expect run_command("manifest.json").exit_code == 2
   })
 }
+
+test "two ditto marks can't hide a stray pack" with scenarios {
+  with_example(() => {
+    rows = "sealed,P1,,\nsealed,P2,,dented\nsealed,C5,,\"\npack,S11,,\"\n"
+    write_file("notes.csv", "scan,code,found_in,note\n" + rows)
+    expect run_command("manifest.json notes.csv")
+      == refused("notes.csv: line 4: a quote here takes in the scans below it")
+  })
+}
