@@ -51,6 +51,7 @@ test "refuses a label that's scanned as a pack, and a pack that's used as a labe
 }
 
 type Column = scan | code | found_in | note
+type Word = sealed | opened | pack
 
 type Odd = Text
   where it is "Z" | "z" | "007" | "a,b" | "say \"when\"" | "two\nlines" | "#1" | "scan" | "é"
@@ -125,4 +126,30 @@ test "refuses a file in which rows could hide" {
     kind: :duplicate_column,
     ..,
   }
+}
+
+// A scanner's log escapes nothing, and nor does a person, so a cell may begin or end with a quote.
+test "stray quotes never cost a line its scan" (
+  words: List<(Word, Bool)>,
+  ranks: [u8; 4],
+  column: Column,
+  ends: [u8; 2],
+  has_crlf: Bool,
+) {
+  columns = Column.all.sorted_by(its => ranks[Int(its)])
+  var rows: List<List<Text>> = [Column.all.map(its => "{its.name}")]
+  for at, (word, has_note) in words {
+    rows.push(["{word.name}", "X{at}", "", if has_note { "wet" } else { "" }])
+  }
+
+  [first, last] = ends.map(end => end % rows.size).sorted() else panic("there are two ends")
+  rows[first][Int(column)].insert(0, "\"")
+  rows[last][Int(column)].add("\"")
+  lines = rows.map(row => columns.map(its => row[Int(its)]).join(","))
+  scans = read_scans(lines.join(if has_crlf { "\r\n" } else { "\n" })) catch _ {
+    expect first != last
+    return
+  }
+
+  expect scans.size == words.size
 }
