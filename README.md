@@ -36,7 +36,9 @@ The **manifest** is JSON. Its own `cases` are those on no pallet, and either top
     {"pallets": [{"label": "P1", "cases": [{"label": "C1", "packs": ["S11", "S12"]}]}],
      "cases": [{"label": "C5", "packs": ["S51"]}]}
 
-The **scans** are UTF-8 CSV with the header `scan,code,found_in`. Other columns are ignored.
+The **scans** are UTF-8 CSV with the header `scan,code,found_in`. Other columns are ignored. A quoted
+cell may have several lines. If they look like scans, as they do between two ditto marks, the file
+is refused.
 
 | Row | Meaning |
 |-|-|

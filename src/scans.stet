@@ -17,6 +17,7 @@ pub type Problem =
   | not_a_pack(code: Code, kind: Kind)
   | not_a_container(code: Code)
   | container_has_place
+  | quoted_scans
 
 pub fn Problem.message(self) -> Text {
   match self {
@@ -26,6 +27,7 @@ pub fn Problem.message(self) -> Text {
     :not_a_pack(code, kind) => "the manifest declares {code} as a {kind.name}, not a pack"
     :not_a_container(code) => "the manifest declares {code} as a pack, not a case or a pallet"
     :container_has_place => "only a pack can have a found_in"
+    :quoted_scans => "a quote here takes in the scans below it"
   }
 }
 
@@ -92,6 +94,19 @@ fn parse_row(manifest: Manifest, word: Str, written_code: Str, written_place: St
   scan
 }
 
+// Two stray quotes, such as ditto marks, make one valid cell of all the lines between them. A note
+// may really have several lines, but then only one line of its row looks like a row.
+fn hides_rows(cells: [Text]) -> Bool {
+  if not cells.any(cell => cell.has('\n')) { return false }
+  cells.join(",").lines().count(line => looks_like_a_row(line, cells.size)) > 1
+}
+
+fn looks_like_a_row(line: Str, columns: Int) -> Bool {
+  cells = line.split(',').list()
+  cells.size >= columns
+    and cells.any(cell => cell.trim().lower_ascii() is "scan" | "sealed" | "opened" | "pack")
+}
+
 fn column(reader: csv.Reader, name: Str) -> Int {
   reader.names.find_where(heading => heading == name)
     else fail InvalidRow { line: reader.line, problem: :missing_column(name) }
@@ -139,6 +154,10 @@ pub fn parse(text: Str, manifest: Manifest) -> List<Scan> {
   spec rows = csv.table_of(body, ',')
   spec names = reader.names
   proof csv.table_splits_at_first_record(names, body, ',')
+  if hides_rows(reader.names) {
+    fail InvalidRow { line: reader.line, problem: :quoted_scans }
+  }
+
   reader.rename_columns(name => name.trim().lower_ascii())
   scan_at = column(reader, "scan")
   code_at = column(reader, "code")
@@ -158,6 +177,10 @@ pub fn parse(text: Str, manifest: Manifest) -> List<Scan> {
     invariant are_written_in(scans, rows[1..], scan_at, code_at, place_at)
 
     row = reader.row
+    if hides_rows(row) {
+      fail InvalidRow { line: reader.line, problem: :quoted_scans }
+    }
+
     scan = parse_row(manifest, row[scan_at], row[code_at], row[place_at]) catch problem {
       fail InvalidRow { line: reader.line, problem }
     }

@@ -153,3 +153,14 @@ test "stray quotes never cost a line its scan" (
 
   expect scans.size == words.size
 }
+
+test "a note may have several lines, in any column" {
+  note = each("wet\ndented", "seal cut\r\nopened", "wet\nopened, checked", "a, b, c, d\ne, f, g, h")
+  text = each(
+    "scan,code,found_in,note\npack,1,A,\"{note}\"\n",
+    "note,scan,code,found_in\n\"{note}\",pack,1,A\n",
+    "scan,code,found_in,\"{note}\"\npack,1,A,\n",
+  )
+
+  expect read_scans(text) == [:pack("1", "A")]
+}
