@@ -199,3 +199,24 @@ test "two ditto marks can't hide a stray pack" with scenarios {
       == refused("notes.csv: line 4: a quote here takes in the scans below it")
   })
 }
+
+test "a misread serial number isn't printed as the declared one" with scenarios {
+  with_example(() => {
+    write_file("odd.csv", header + "sealed,P1,\npack,S11\u{200e},\n")
+    report = run_command("manifest.json odd.csv").stdout
+    expect report.contains("\nInferred packs (5)\n  S11  declared in C1\n")
+    expect report.contains("\nUnexpected packs (1)\n  S11\\u\{200e}\n")
+  })
+}
+
+test "a message shows the invisible character that it's about" with scenarios {
+  with_example(() => {
+    write_file("odd.csv", header + "pack\u{200b},S11,\n")
+    expect run_command("manifest.json odd.csv")
+      == refused(`odd.csv: line 2: the scan must be sealed, opened or pack, not "pack\u{200b}"`)
+
+    write_file("odd.json", `{"cases": [{"label": "A\u200b", "packs": ["1\u00a02", "1\u00a02"]}]}`)
+    expect run_command("odd.json scans.csv")
+      == refused(`odd.json: 1\u{a0}2 is declared a second time, in case A\u{200b}`)
+  })
+}
