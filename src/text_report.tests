@@ -1,5 +1,7 @@
+import json
 import ./manifests
 import ./model { Delivery }
+import ./scans { Scan }
 
 // Reads a printed report back. Each row has its cells joined by `|`, under its section's heading.
 fn read_sections(text: Str) -> List<(Text, List<Text>)> {
@@ -79,4 +81,65 @@ test "the text has each of the report's lists under its own heading" (delivery: 
   }
 
   expect read_sections(render(report, manifest)) == expected
+}
+
+type Odd = Text
+  where it is "\u{1d}" | "\n" | "\u{a0}" | "\u{200b}" | "\u{200e}" | "\u{2028}" | "\u{202e}"
+    | "\u{3164}" | "\u{fe0f}" | "\u{feff}" | "\\" | "\\u\{41}"
+
+type Piece = odd(Odd) | char(Char)
+
+// Each code has `middle` in it. Together they fill every section.
+fn render_codes_with(middle: Str) -> Text {
+  code = json.encode("{middle}>")[1..]
+  manifest = manifests.parse("""
+    \{"pallets": [\{"label": "<P{code}, "cases": [
+      \{"label": "<A{code}, "packs": ["<a{code}, "<b{code}]},
+      \{"label": "<B{code}, "packs": []},
+      \{"label": "<C{code}, "packs": ["<c{code}]}
+    ]}]}
+    """)
+
+  scans: List<Scan> = [
+    :sealed("<C{middle}>"),
+    :pack("<a{middle}>", "<Z{middle}>"),
+    :pack("<z{middle}>", none),
+  ]
+
+  render(reports.build(manifest, scans), manifest)
+}
+
+fn unescape(text: Str) -> Text {
+  var plain = ""
+  for at, part in text.split_text("\\u\{") {
+    if at == 0 {
+      plain.add(part)
+    } else {
+      (digits, rest) = part.cut('}')
+      number = digits.parse_digits(16) else panic("an escape has a number")
+      plain.push_char(Char.of(u32(number)) else panic("an escape stands for a character"))
+      plain.add(rest else "")
+    }
+  }
+
+  plain
+}
+
+test "every code can be seen in full, and read back from the page" (pieces: List<Piece>) {
+  middle = pieces
+    .map(piece => match piece {
+      :odd(text) => "{text}"
+      :char(char) => "{char}"
+    })
+    .join("")
+  text = render_codes_with(middle)
+  for char in text.chars {
+    expect char == '\n' or (unicode.is_printable(char) and not unicode.is_default_ignorable(char))
+  }
+
+  plain = render_codes_with("")
+  expect text.lines().size == plain.lines().size
+  for letter in "PABCZabcz".chars {
+    expect unescape(text).count("<{letter}{middle}>") == plain.count("<{letter}>")
+  }
 }
