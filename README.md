@@ -50,6 +50,7 @@ is refused.
 Codes have to match exactly, apart from spaces around them. Each stands for one pack, case or pallet,
 so include the product code if two products can share a serial number. A code that's declared twice
 is refused, and so is a declared label that's scanned as a pack, or a pack that's scanned as a label.
+The text report and the messages spell out a backslash or an invisible character, as in `S11\u{200b}`.
 
 ## What it decides
 

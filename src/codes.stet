@@ -16,3 +16,21 @@ pub fn parse(written: Str) -> Code? {
 
 expect parse(" 007a\u{a0}") == "007a"
 expect parse(" \t") is none
+
+// Spells out each character that can't be seen, so that a misread code can't pass for the right
+// one, and no code can forge a line. A backslash is spelled out too, since it begins an escape.
+pub fn escape(text: Str) -> Text {
+  if text.bytes.all(byte => byte is ' '..='~' and byte != '\\') { return text }
+  var escaped = ""
+  for char in text.chars {
+    if char == '\\' or not unicode.is_printable(char) or unicode.is_default_ignorable(char) {
+      escaped.add("\\u\{{Int(char).hex(1)}}")
+    } else {
+      escaped.push_char(char)
+    }
+  }
+
+  escaped
+}
+
+expect escape("é 箱\u{1d}\\") == `é 箱\u{1d}\u{5c}`

@@ -3,6 +3,7 @@ import csv
 import io
 import json
 import system
+import ./codes
 import ./manifests { Manifest }
 import ./reports
 import ./rules
@@ -139,7 +140,7 @@ fn main() -> u8 {
   options = cli.read<Options>("sealed-cases") catch e { return cli.report(e) }
   is_settled = run(options) catch e {
     message = match e {
-      InvalidFile(file) => "{file.name}: {file.reason}"
+      InvalidFile(file) => "{file.name}: {codes.escape(file.reason)}"
       io.Error(cause) => "the report is incomplete: {cause.reason}"
     }
 

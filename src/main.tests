@@ -145,10 +145,10 @@ test "an undeclared case is to be opened, and its label can't forge a line" with
       Packs: 0 confirmed, 0 inferred, 0 missing, 0 unexpected
 
       Cases to open next (1)
-        X\u{fffd}Y\u{fffd}[2J  not declared
+        X\\u\{a}Y\\u\{1b}[2J  not declared
 
       Undeclared labels (1)
-        X\u{fffd}Y\u{fffd}[2J
+        X\\u\{a}Y\\u\{1b}[2J
 
       """
   })

@@ -37,11 +37,11 @@ fn missing_row(report: Report, manifest: Manifest, serial: Code) -> List<Text> {
   pack_row(manifest, serial) + ["(case: {describe(standing)})"]
 }
 
-// The table replaces control characters, so that a supplier's code can't forge a line.
 fn section<T>(title: Str, items: [T], row: fn(T) -> List<Text>) -> Text {
   if items.is_empty() { return "" }
   var text = "\n{title} ({items.size})\n"
-  for line in unicode.format_table(items.map(row), []).lines() { text.add("  {line}\n") }
+  rows = items.map(item => row(item).map(cell => codes.escape(cell)))
+  for line in unicode.format_table(rows, []).lines() { text.add("  {line}\n") }
   text
 }
 
