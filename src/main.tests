@@ -220,3 +220,11 @@ test "a message shows the invisible character that it's about" with scenarios {
       == refused(`odd.json: 1\u{a0}2 is declared a second time, in case A\u{200b}`)
   })
 }
+
+test "a long code that was scanned by mistake doesn't widen the other rows" with scenarios {
+  with_example(() => {
+    write_file("long.csv", header + "pack,S99,\npack,{"Q".repeat(2900)},\n")
+    report = run_command("manifest.json long.csv").stdout
+    expect report.lines().first_where(line => line.contains("S99"))?.size == 32
+  })
+}
