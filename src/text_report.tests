@@ -100,13 +100,13 @@ fn render_codes_with(middle: Str) -> Text {
     ]}]}
     """)
 
-  scans: List<Scan> = [
+  scanned: List<Scan> = [
     :sealed("<C{middle}>"),
     :pack("<a{middle}>", "<Z{middle}>"),
     :pack("<z{middle}>", none),
   ]
 
-  render(reports.build(manifest, scans), manifest)
+  render(reports.build(manifest, scanned), manifest)
 }
 
 fn unescape(text: Str) -> Text {
@@ -142,4 +142,22 @@ test "every code can be seen in full, and read back from the page" (pieces: List
   for letter in "PABCZabcz".chars {
     expect unescape(text).count("<{letter}{middle}>") == plain.count("<{letter}>")
   }
+}
+
+type Length = Int where 100 <= it <= 3000
+
+test "a long code is printed in full, and lengthens no line but its own" (
+  delivery: Delivery,
+  length: Length,
+) {
+  name = each("p", "a", "z", "s1", "s6")
+  long = name + "~".repeat(length)
+  manifest = manifests.parse(delivery.listing().replace("\"{name}\"", "\"{long}\""))
+  rows = delivery.rows().join("").replace(",{name},", ",{long},").replace(",{name}\n", ",{long}\n")
+  report = reports.build(manifest, scans.parse("scan,code,found_in\n" + rows, manifest))
+  text = render(report, manifest)
+  for line in text.lines() { expect line.replace(long, name).size <= 80 }
+
+  plain = render(delivery.report(), manifests.parse(delivery.listing()))
+  expect read_sections(text.replace(long, name)) == read_sections(plain)
 }
