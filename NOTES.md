@@ -35,3 +35,4 @@
   a second scan can't be told from a second pack with a copied serial number.
 - A declared case with no packs still has to be seen before the delivery is settled. A pallet
   needn't be, if each of its cases was.
+- In the text report, a cell of over 80 characters is printed in full, but doesn't widen its column.

@@ -37,11 +37,36 @@ fn missing_row(report: Report, manifest: Manifest, serial: Code) -> List<Text> {
   pack_row(manifest, serial) + ["(case: {describe(standing)})"]
 }
 
+// A wider cell sticks out of its column, or one bad code would lengthen every row of a long list.
+const max_column_width = 80
+
+fn column_widths(rows: [List<Text>]) -> List<Int> {
+  var widths = List<Int>()
+  for cells in rows {
+    widths.grow_to(cells.size, 0)
+    for at, cell in cells {
+      width = unicode.display_width(cell)
+      if width <= max_column_width { widths[at] = max(widths[at], width) }
+    }
+  }
+
+  widths
+}
+
 fn section<T>(title: Str, items: [T], row: fn(T) -> List<Text>) -> Text {
   if items.is_empty() { return "" }
-  var text = "\n{title} ({items.size})\n"
   rows = items.map(item => row(item).map(cell => codes.escape(cell)))
-  for line in unicode.format_table(rows, []).lines() { text.add("  {line}\n") }
+  widths = column_widths(rows)
+  var text = "\n{title} ({items.size})\n"
+  for cells in rows {
+    for at, cell in cells {
+      text.add("  ")
+      text.add(if at == cells.size - 1 { cell } else { unicode.pad_end(cell, widths[at]) })
+    }
+
+    text.add("\n")
+  }
+
   text
 }
 
