@@ -164,3 +164,8 @@ test "a note may have several lines, in any column" {
 
   expect read_scans(text) == [:pack("1", "A")]
 }
+
+test "other columns are ignored, even if two have the same name" {
+  text = "Time,scan,code,found_in,{each("Time", "time")}\n9:00,pack,1,A,9:05\n"
+  expect read_scans(text) == [:pack("1", "A")]
+}
