@@ -169,3 +169,21 @@ test "other columns are ignored, even if two have the same name" {
   text = "Time,scan,code,found_in,{each("Time", "time")}\n9:00,pack,1,A,9:05\n"
   expect read_scans(text) == [:pack("1", "A")]
 }
+
+type Heading = Text where it is "" | " " | "note" | "Note" | "time" | "pack" | "codes" | "Code"
+
+test "only a column that's read has to be named once" (others: List<(u8, Heading)>) {
+  var headings: List<Text> = ["scan", "code", "found_in"], cells: List<Text> = ["pack", "1", "A"]
+  for (position, heading) in others {
+    at = position % (headings.size + 1)
+    headings.insert(at, heading)
+    cells.insert(at, "2")
+  }
+
+  text = "{headings.join(",")}\n{cells.join(",")}\n"
+  if headings.has("Code") {
+    expect read_scans(text) fails csv.ParseError { line: 1, kind: :duplicate_column }
+  } else {
+    expect read_scans(text) == [:pack("1", "A")]
+  }
+}
