@@ -107,12 +107,16 @@ fn looks_like_a_row(line: Str, columns: Int) -> Bool {
     and cells.any(cell => cell.trim().lower_ascii() is "scan" | "sealed" | "opened" | "pack")
 }
 
-fn column(reader: csv.Reader, name: Str) -> Int {
-  reader.names.find_where(heading => heading == name)
-    else fail InvalidRow { line: reader.line, problem: :missing_column(name) }
+fn column(headings: [Text], name: Str, line: Size) -> Int {
+  if headings.count(heading => heading == name) > 1 {
+    fail csv.ParseError { line, kind: :duplicate_column }
+  }
+
+  headings.find_where(heading => heading == name)
+    else fail InvalidRow { line, problem: :missing_column(name) }
 }
 
-// Each row below the header is one scan, in the file's order.
+// Each row below the header is one scan, in the file's order, and has a cell for each column.
 pub spec fn are_read_from(scans: [Scan], text: Str) -> Bool {
   rows = csv.table_of(csv.without_bom(text, true), ',')
   rows.size == scans.size + 1 and any scan_at in 0..rows[0].size {
@@ -121,7 +125,7 @@ pub spec fn are_read_from(scans: [Scan], text: Str) -> Bool {
         is_word(rows[0][scan_at], "scan")
           and is_word(rows[0][code_at], "code")
           and is_word(rows[0][place_at], "found_in")
-          and are_written_in(scans, rows[1..], scan_at, code_at, place_at)
+          and are_written_in(scans, rows[1..], rows[0].size, scan_at, code_at, place_at)
       }
     }
   }
@@ -130,12 +134,14 @@ pub spec fn are_read_from(scans: [Scan], text: Str) -> Bool {
 spec fn are_written_in(
   scans: [Scan],
   rows: [List<List<u8>>],
+  columns: Int,
   scan_at: Int,
   code_at: Int,
   place_at: Int,
 ) -> Bool {
   scans.size <= rows.size and every at, scan in scans {
-    rows[at].get(scan_at) is some(word)
+    rows[at].size == columns
+      and rows[at].get(scan_at) is some(word)
       and rows[at].get(code_at) is some(code)
       and rows[at].get(place_at) is some(place)
       and scan.is_written_as(word, code, place)
@@ -149,19 +155,20 @@ pub fn parse(text: Str, manifest: Manifest) -> List<Scan> {
     every scan in result { scan.fits(manifest) }
   }
 
-  var reader = csv.named_reader(text, ',')
+  // csv.named_reader would refuse a repeated name even among the columns that are ignored.
+  var reader = csv.reader(text, ',')
   spec body = csv.without_bom(text, true)
   spec rows = csv.table_of(body, ',')
-  spec names = reader.names
+  names: List<Text> = if reader.next() { reader.row } else { [] }
   proof csv.table_splits_at_first_record(names, body, ',')
-  if hides_rows(reader.names) {
+  if hides_rows(names) {
     fail InvalidRow { line: reader.line, problem: :quoted_scans }
   }
 
-  reader.rename_columns(name => name.trim().lower_ascii())
-  scan_at = column(reader, "scan")
-  code_at = column(reader, "code")
-  place_at = column(reader, "found_in")
+  headings = names.map(name => name.trim().lower_ascii())
+  scan_at = column(headings, "scan", reader.line)
+  code_at = column(headings, "code", reader.line)
+  place_at = column(headings, "found_in", reader.line)
 
   var scans = List<Scan>()
   prove rows.size > 0 and rows[0].size == names.size
@@ -169,14 +176,16 @@ pub fn parse(text: Str, manifest: Manifest) -> List<Scan> {
     and is_word(rows[0][code_at], "code")
     and is_word(rows[0][place_at], "found_in")
   while reader.next() {
-    invariant reader.separator_byte() == ','
-      and not reader.is_exact()
-      and reader.names.size == names.size
+    invariant reader.separator_byte() == ',' and not reader.is_exact()
     invariant scans.size < rows.size
       and rows[scans.size + 1..] == csv.table_of(reader.remaining(), ',')
-    invariant are_written_in(scans, rows[1..], scan_at, code_at, place_at)
+    invariant are_written_in(scans, rows[1..], names.size, scan_at, code_at, place_at)
 
     row = reader.row
+    if row.size != names.size {
+      fail csv.ParseError { line: reader.line, kind: :wrong_cell_count }
+    }
+
     if hides_rows(row) {
       fail InvalidRow { line: reader.line, problem: :quoted_scans }
     }
