@@ -13,6 +13,20 @@
    The report gives the reason, which tells it from a pack that wasn't in an opened case.
 4. **Is a declared pack in the wrong case unexpected?** Here it's confirmed, since a direct scan
    outranks all else, and the report says where it was found. Only undeclared packs are unexpected.
+5. **Should a surprise hold the delivery?** Here it doesn't, once every pack is accounted for. So
+   `pack,S51,C5` and `pack,S51,` together can exit with 0, though they may be two packs with one
+   serial number. The spec counts a number once however often it's scanned. The alternative is to
+   exit with 1, which would need a way for staff to clear a surprise.
+6. **Is a loose pack a stray if its case was opened?** Here it is, since scans have no order to say
+   which came first. So staff who open a case and leave `found_in` blank cost its pallet its trust.
+   The alternative takes the pack to be from the opened case, and would miss an earlier stray.
+7. **Should a misread code cost the case its trust?** Here `S11` with an invisible character or a
+   scanner's prefix is another pack. It's unexpected, so the exit code is 1, but the real S11 and its
+   case stay inferred. The alternative is to clean codes up, which needs the scanners' format.
+8. **Should a row of empty cells (`,,`) be skipped?** Spreadsheets export them. Here it refuses the
+   file and names the line, since it may be a scan that was wiped. A blank line is skipped.
+9. **Is an empty delivery settled?** Here the manifest `{}` with no scans exits with 0. The
+   alternative is to refuse a manifest that declares nothing.
 
 ## Rules that must always hold
 
@@ -31,6 +45,7 @@
 
 ## Other rules
 
+- A scan file can't have two columns named `scan`, `code` or `found_in`, in any capitals.
 - A pack that was scanned both in its own case and elsewhere still counts as having strayed, since
   a second scan can't be told from a second pack with a copied serial number.
 - A declared case with no packs still has to be seen before the delivery is settled. A pallet

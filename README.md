@@ -27,7 +27,8 @@ After more scanning, run it again with all the files. `--json` prints the report
 
 It exits with 0 if the delivery is settled: no pack is missing or unexpected, no case is left to open
 or find, and no label is undeclared. Otherwise it exits with 1, or with 2 if a file is invalid or
-can't be read, or the report can't be written.
+can't be read, or the report can't be written. A settled delivery can still have surprises, such as
+one serial number that was found in two places, so read that list even after a 0.
 
 ## The files
 
@@ -50,7 +51,7 @@ is refused.
 Codes have to match exactly, apart from spaces around them. Each stands for one pack, case or pallet,
 so include the product code if two products can share a serial number. A code that's declared twice
 is refused, and so is a declared label that's scanned as a pack, or a pack that's scanned as a label.
-The text report and the messages spell out a backslash or an invisible character, as in `S11\u{200b}`.
+The text report and messages spell out a backslash or an invisible character, as in `S11\u{200b}`.
 
 ## What it decides
 
@@ -96,11 +97,13 @@ Proved, for every run that gets as far as a report:
 
 The proofs rely on Stet's libraries to read files and to parse JSON, CSV and spaces. They stop at the
 report's contents, before it's printed, and say nothing of a run that panics or runs out of memory.
-They can't tell whether the scans are true, or whether staff recorded a pack's `found_in`.
+They can't tell whether the scans are true, whether staff recorded a pack's `found_in`, or whether a
+scan file has lost its last lines.
 
 Only tested:
 
 - that valid files are accepted, the names of the manifest's fields, and the message for a bad file
+- that a file is refused if stray quotes join several scans into one row
 - printing the report as text or JSON, including the text's totals and its list of trusted cases
 - reading the command line, where `--help` also exits with 0
 
