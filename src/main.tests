@@ -200,6 +200,19 @@ test "two ditto marks can't hide a stray pack" with scenarios {
   })
 }
 
+const six_packs = `{"pallets": [{"label": "P1", "cases": [`
+  + `{"label": "C1", "packs": ["S11", "S12"]}, {"label": "C2", "packs": ["S21", "S22"]}]}],`
+  + `"cases": [{"label": "C5", "packs": ["S51", "S52"]}]}`
+
+test "two stray quotes can't hide a stray pack whose row is short" with scenarios {
+  with_example(() => {
+    write_file("m.json", six_packs)
+    write_file("s.csv", "scan,code,found_in,note\nsealed,P1,,wet\nsealed,C5,,\"\npack,S11,\"\n")
+    expect run_command("m.json s.csv")
+      == refused("s.csv: line 3: a cell has a line break, or a quote isn't closed")
+  })
+}
+
 test "a misread serial number isn't printed as the declared one" with scenarios {
   with_example(() => {
     write_file("odd.csv", header + "sealed,P1,\npack,S11\u{200e},\n")
