@@ -1,5 +1,6 @@
 // The pharmacy's account of a delivery: what its staff scanned.
 import csv
+import system
 import ./codes { Code }
 import ./manifests { Kind, Manifest }
 
@@ -116,19 +117,32 @@ fn column(headings: [Text], name: Str, line: Size) -> Int {
     else fail InvalidRow { line, problem: :missing_column(name) }
 }
 
-// Each row below the header is one scan, in the file's order, and has a cell for each column.
+// The whole line is one row. No quote is left open, and no CR could end the row early.
+spec fn is_one_row(line: [u8]) -> Bool {
+  not line.has('\r') and csv.is_record(line, ',', system.no_limit)
+}
+
+// The cells of each line that isn't blank.
+spec fn rows_of(lines: [Str]) -> [List<List<u8>>] {
+  lines.filter(line => line != "").map(line => csv.cells_of(line, ','))
+}
+
+// Each line below the header is blank or is one scan, in the file's order, with a cell for each
+// column.
 pub spec fn are_read_from(scans: [Scan], text: Str) -> Bool {
-  rows = csv.table_of(csv.without_bom(text, true), ',')
-  rows.size == scans.size + 1 and any scan_at in 0..rows[0].size {
-    any code_at in 0..rows[0].size {
-      any place_at in 0..rows[0].size {
-        is_word(rows[0][scan_at], "scan")
-          and is_word(rows[0][code_at], "code")
-          and is_word(rows[0][place_at], "found_in")
-          and are_written_in(scans, rows[1..], rows[0].size, scan_at, code_at, place_at)
+  rows = rows_of(text.lines())
+  (every line in text.lines() { line == "" or is_one_row(line) })
+    and rows.size == scans.size + 1
+    and any scan_at in 0..rows[0].size {
+      any code_at in 0..rows[0].size {
+        any place_at in 0..rows[0].size {
+          is_word(rows[0][scan_at], "scan")
+            and is_word(rows[0][code_at], "code")
+            and is_word(rows[0][place_at], "found_in")
+            and are_written_in(scans, rows[1..], rows[0].size, scan_at, code_at, place_at)
+        }
       }
     }
-  }
 }
 
 spec fn are_written_in(

@@ -154,6 +154,40 @@ test "stray quotes never cost a line its scan" (
   expect scans.size == words.size
 }
 
+// Whole rows, short rows and scraps, with and without a stray quote.
+const odd_lines: List<Text> = [
+  "",
+  "wet",
+  `"`,
+  `1",,`,
+  "sealed,A,,",
+  `sealed,A,,"`,
+  `pack,1,,"`,
+  `pack,1,"`,
+  `pack,"1,,`,
+  `pack,2,A,"a, b"`,
+  "sealed,P,,\"\rpack,1,,\"",
+]
+
+test "each line means what it would mean alone" {
+  lines = [each(odd_lines), each(odd_lines), each(odd_lines)]
+  top = "scan,code,found_in,note"
+  ending = each("\n", "\r\n")
+  text = top + lines.map(line => "{ending}{line}").join("")
+  var expected = List<Scan>()
+  for line in lines {
+    alone = read_scans("{top}\n{line}") catch _ {
+      expect read_scans(text) fails _
+      return
+    }
+
+    expect alone.size == line.count("pack,") + line.count("sealed,")
+    expected.append(alone)
+  }
+
+  expect read_scans(text) == expected
+}
+
 test "a note may have several lines, in any column" {
   note = each("wet\ndented", "seal cut\r\nopened", "wet\nopened, checked", "a, b, c, d\ne, f, g, h")
   text = each(
