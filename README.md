@@ -37,9 +37,10 @@ The **manifest** is JSON. Its own `cases` are those on no pallet, and either top
     {"pallets": [{"label": "P1", "cases": [{"label": "C1", "packs": ["S11", "S12"]}]}],
      "cases": [{"label": "C5", "packs": ["S51"]}]}
 
-The **scans** are UTF-8 CSV with the header `scan,code,found_in`. Other columns are ignored. A quoted
-cell may have several lines. If they look like scans, as they do between two ditto marks, the file
-is refused.
+The **scans** are UTF-8 CSV with the header `scan,code,found_in`. Other columns are ignored. A row
+is one line, which ends in LF or CRLF. A quoted cell may hold commas and doubled quotes, but a line
+break in any cell refuses the file. That includes a note of several lines, which can't be told from
+rows that two stray quotes have swallowed.
 
 | Row | Meaning |
 |-|-|
@@ -78,8 +79,9 @@ where there's none.
 Proved, for every run that gets as far as a report:
 
 - **Nothing in the files is lost.** Each pack in the manifest is kept in its own case, and each case
-  on its own pallet. Each row of each scan file counts as the scan that it says. Nothing is added. No
-  code is blank or declared twice, and no declared label is scanned as a pack, or the reverse.
+  on its own pallet. Each line below a scan file's header is blank, or is a whole row that counts as
+  the scan that it says. Nothing is added. No code is blank or declared twice, and no declared label
+  is scanned as a pack, or the reverse.
 - **Each pack counts once.** Every pack that was declared or scanned is in exactly one of the four
   lists, as the table above says, and nothing else is in them. No pack is inferred once another pack
   from its case has been scanned, anywhere.
@@ -103,7 +105,6 @@ scan file has lost its last lines.
 Only tested:
 
 - that valid files are accepted, the names of the manifest's fields, and the message for a bad file
-- that a file is refused if stray quotes join several scans into one row
 - printing the report as text or JSON, including the text's totals and its list of trusted cases
 - reading the command line, where `--help` also exits with 0
 

@@ -140,15 +140,15 @@ test "a case that was never seen exits with 1, although no pack is missing" with
 test "an undeclared case is to be opened, and its label can't forge a line" with scenarios {
   with_example(() => {
     write_file("empty.json", `{}`)
-    write_file("odd.csv", header + "sealed,\"X\nY\u{1b}[2J\",\n")
+    write_file("odd.csv", header + "sealed,X\u{2028}Y\u{1b}[2J,\n")
     expect run_command("empty.json odd.csv").stdout == """
       Packs: 0 confirmed, 0 inferred, 0 missing, 0 unexpected
 
       Cases to open next (1)
-        X\\u\{a}Y\\u\{1b}[2J  not declared
+        X\\u\{2028}Y\\u\{1b}[2J  not declared
 
       Undeclared labels (1)
-        X\\u\{a}Y\\u\{1b}[2J
+        X\\u\{2028}Y\\u\{1b}[2J
 
       """
   })
@@ -196,7 +196,7 @@ test "two ditto marks can't hide a stray pack" with scenarios {
     rows = "sealed,P1,,\nsealed,P2,,dented\nsealed,C5,,\"\npack,S11,,\"\n"
     write_file("notes.csv", "scan,code,found_in,note\n" + rows)
     expect run_command("manifest.json notes.csv")
-      == refused("notes.csv: line 4: a quote here takes in the scans below it")
+      == refused("notes.csv: line 4: a cell has a line break, or a quote isn't closed")
   })
 }
 
@@ -210,6 +210,15 @@ test "two stray quotes can't hide a stray pack whose row is short" with scenario
     write_file("s.csv", "scan,code,found_in,note\nsealed,P1,,wet\nsealed,C5,,\"\npack,S11,\"\n")
     expect run_command("m.json s.csv")
       == refused("s.csv: line 3: a cell has a line break, or a quote isn't closed")
+  })
+}
+
+test "a note of two lines is refused" with scenarios {
+  with_example(() => {
+    write_file("m.json", six_packs)
+    write_file("s.csv", "scan,code,found_in,note\nsealed,P1,,\"wet\ncorner\"\nsealed,C5,,\n")
+    expect run_command("m.json s.csv")
+      == refused("s.csv: line 2: a cell has a line break, or a quote isn't closed")
   })
 }
 

@@ -18,7 +18,7 @@ pub type Problem =
   | not_a_pack(code: Code, kind: Kind)
   | not_a_container(code: Code)
   | container_has_place
-  | quoted_scans
+  | line_break
 
 pub fn Problem.message(self) -> Text {
   match self {
@@ -28,7 +28,7 @@ pub fn Problem.message(self) -> Text {
     :not_a_pack(code, kind) => "the manifest declares {code} as a {kind.name}, not a pack"
     :not_a_container(code) => "the manifest declares {code} as a pack, not a case or a pallet"
     :container_has_place => "only a pack can have a found_in"
-    :quoted_scans => "a quote here takes in the scans below it"
+    :line_break => "a cell has a line break, or a quote isn't closed"
   }
 }
 
@@ -95,19 +95,6 @@ fn parse_row(manifest: Manifest, word: Str, written_code: Str, written_place: St
   scan
 }
 
-// Two stray quotes, such as ditto marks, make one valid cell of all the lines between them. A note
-// may really have several lines, but then only one line of its row looks like a row.
-fn hides_rows(cells: [Text]) -> Bool {
-  if not cells.any(cell => cell.has('\n')) { return false }
-  cells.join(",").lines().count(line => looks_like_a_row(line, cells.size)) > 1
-}
-
-fn looks_like_a_row(line: Str, columns: Int) -> Bool {
-  cells = line.split(',').list()
-  cells.size >= columns
-    and cells.any(cell => cell.trim().lower_ascii() is "scan" | "sealed" | "opened" | "pack")
-}
-
 fn column(headings: [Text], name: Str, line: Size) -> Int {
   if headings.count(heading => heading == name) > 1 {
     fail csv.ParseError { line, kind: :duplicate_column }
@@ -120,6 +107,24 @@ fn column(headings: [Text], name: Str, line: Size) -> Int {
 // The whole line is one row. No quote is left open, and no CR could end the row early.
 spec fn is_one_row(line: [u8]) -> Bool {
   not line.has('\r') and csv.is_record(line, ',', system.no_limit)
+}
+
+// Each line is split on its own, or two stray quotes would make one cell of the rows between them.
+fn split_cells(written: Str, line: Size) -> List<Text> {
+  proved require written != ""
+  claim if succeeds { is_one_row(written) }
+  claim if succeeds { result.map(cell => cell.bytes) == csv.cells_of(written, ',') }
+
+  if written.has('\r') { fail InvalidRow { line, problem: :line_break } }
+
+  // csv.reader would drop a byte-order mark from the start of every line.
+  var reader = csv.reader_with_blank_lines(written, ',')
+  _ = reader.next() catch cause {
+    if cause.kind == :unclosed_quote { fail InvalidRow { line, problem: :line_break } }
+    fail csv.ParseError { line, kind: cause.kind }
+  }
+
+  reader.row
 }
 
 // The cells of each line that isn't blank.
@@ -169,43 +174,39 @@ pub fn parse(text: Str, manifest: Manifest) -> List<Scan> {
     every scan in result { scan.fits(manifest) }
   }
 
-  // csv.named_reader would refuse a repeated name even among the columns that are ignored.
-  var reader = csv.reader(text, ',')
-  spec body = csv.without_bom(text, true)
-  spec rows = csv.table_of(body, ',')
-  names: List<Text> = if reader.next() { reader.row } else { [] }
-  proof csv.table_splits_at_first_record(names, body, ',')
-  if hides_rows(names) {
-    fail InvalidRow { line: reader.line, problem: :quoted_scans }
-  }
-
+  lines = text.lines()
+  header_at = lines.find_where(line => line != "")
+    else fail InvalidRow { line: 1, problem: :missing_column("scan") }
+  names = split_cells(lines[header_at], header_at + 1)
   headings = names.map(name => name.trim().lower_ascii())
-  scan_at = column(headings, "scan", reader.line)
-  code_at = column(headings, "code", reader.line)
-  place_at = column(headings, "found_in", reader.line)
+  scan_at = column(headings, "scan", header_at + 1)
+  code_at = column(headings, "code", header_at + 1)
+  place_at = column(headings, "found_in", header_at + 1)
 
   var scans = List<Scan>()
-  prove rows.size > 0 and rows[0].size == names.size
-  prove is_word(rows[0][scan_at], "scan")
-    and is_word(rows[0][code_at], "code")
-    and is_word(rows[0][place_at], "found_in")
-  while reader.next() {
-    invariant reader.separator_byte() == ',' and not reader.is_exact()
-    invariant scans.size < rows.size
-      and rows[scans.size + 1..] == csv.table_of(reader.remaining(), ',')
-    invariant are_written_in(scans, rows[1..], names.size, scan_at, code_at, place_at)
+  spec top = csv.cells_of(lines[header_at], ',')
+  prove is_word(top[scan_at], "scan")
+    and is_word(top[code_at], "code")
+    and is_word(top[place_at], "found_in")
+  prove rows_of(lines[..header_at + 1]) == [top]
+  for at in header_at + 1..lines.size {
+    invariant every done in lines[..at] { done == "" or is_one_row(done) }
+    invariant rows_of(lines[..at]).size == scans.size + 1 and rows_of(lines[..at])[0] == top
+    invariant are_written_in(
+      scans,
+      rows_of(lines[..at])[1..],
+      names.size,
+      scan_at,
+      code_at,
+      place_at,
+    )
 
-    row = reader.row
-    if row.size != names.size {
-      fail csv.ParseError { line: reader.line, kind: :wrong_cell_count }
-    }
-
-    if hides_rows(row) {
-      fail InvalidRow { line: reader.line, problem: :quoted_scans }
-    }
-
+    if lines[at] == "" { continue }
+    line = at + 1
+    row = split_cells(lines[at], line)
+    if row.size != names.size { fail csv.ParseError { line, kind: :wrong_cell_count } }
     scan = parse_row(manifest, row[scan_at], row[code_at], row[place_at]) catch problem {
-      fail InvalidRow { line: reader.line, problem }
+      fail InvalidRow { line, problem }
     }
 
     scans.push(scan)

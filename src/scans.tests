@@ -1,6 +1,7 @@
 import ./manifests
 
 const header = "scan,code,found_in\n"
+const line_break = "a cell has a line break, or a quote isn't closed"
 
 fn read_scans(text: Str) -> List<Scan> {
   listing = `{"pallets": [{"label": "P", "cases": [{"label": "A", "packs": ["1", "2"]}]}]}`
@@ -54,7 +55,7 @@ type Column = scan | code | found_in | note
 type Word = sealed | opened | pack
 
 type Odd = Text
-  where it is "Z" | "z" | "007" | "a,b" | "say \"when\"" | "two\nlines" | "#1" | "scan" | "é"
+  where it is "Z" | "z" | "007" | "a,b" | "say \"when\"" | "two words" | "#1" | "scan" | "é"
 
 type Entry = sealed(Odd) | opened(Odd) | pack(Odd, Odd?)
 
@@ -94,7 +95,7 @@ fn Entry.cell(self, column: Column) -> Text {
 
 fn Style.cell(self, value: Str) -> Text {
   padded = if @is_padded { " {value}\t" } else { "{value}" }
-  needs_quotes = @quotes_all or value.has(',') or value.has('"') or value.has('\n')
+  needs_quotes = @quotes_all or value.has(',') or value.has('"')
   if needs_quotes { "\"{padded.replace("\"", "\"\"")}\"" } else { padded }
 }
 
@@ -120,8 +121,9 @@ test "every row is read, however the file is written" (
 }
 
 test "refuses a file in which rows could hide" {
-  rows = each("sealed,\"A,\npack,1,\n", "sealed,A,\rpack,1,\r", "sealed,A,,pack,1,\n")
-  expect read_scans(header + rows) fails csv.ParseError { line: 2, .. }
+  rows = each("sealed,\"A,\npack,1,\n", "sealed,A,\rpack,1,\r")
+  expect refusal(header + rows) == "2: {line_break}"
+  expect read_scans(header + "sealed,A,,pack,1,\n") fails csv.ParseError { line: 2, .. }
   expect read_scans("scan,code,found_in, Code\npack,1,A,2") fails csv.ParseError {
     kind: :duplicate_column,
     ..,
@@ -188,15 +190,37 @@ test "each line means what it would mean alone" {
   expect read_scans(text) == expected
 }
 
-test "a note may have several lines, in any column" {
-  note = each("wet\ndented", "seal cut\r\nopened", "wet\nopened, checked", "a, b, c, d\ne, f, g, h")
-  text = each(
-    "scan,code,found_in,note\npack,1,A,\"{note}\"\n",
-    "note,scan,code,found_in\n\"{note}\",pack,1,A\n",
-    "scan,code,found_in,\"{note}\"\npack,1,A,\n",
+test "refuses a line break in any cell, and names the line where its row begins" {
+  note = each(
+    "wet\ndented",
+    "seal cut\r\nopened",
+    "wet\nopened, checked",
+    "a, b, c, d\ne, f, g, h",
+    "wet\rdented",
+    "\n",
+    "1\r",
   )
 
-  expect read_scans(text) == [:pack("1", "A")]
+  var rows: List<List<Text>> = [["scan", "code", "found_in", "note"], [], ["pack", "1", "A", ""]]
+  at = each(0, 2)
+  rows[at][each(0..4)] = "\"{note}\""
+  expect refusal(rows.map(row => row.join(",")).join(each("\n", "\r\n")))
+    == "{at + 1}: {line_break}"
+}
+
+test "names a row's first line, even if it goes wrong again further down" {
+  rest = each("B\"x,\n", "B\",x\"y\n", "B\",x\ry\n", "B\",\"x\n")
+  expect refusal(header + "sealed,P,\npack,\"A\n" + rest) == "3: {line_break}"
+}
+
+test "refuses a misplaced quote, or a byte-order mark below the first line" {
+  expect read_scans(header + "\npack,1\",") fails csv.ParseError { line: 3, kind: :bare_quote }
+  expect read_scans(header + "pack,\"1\"2,") fails csv.ParseError {
+    line: 2,
+    kind: :text_after_quote,
+  }
+
+  expect refusal(header + "\u{feff}pack,1,").starts_with("2: the scan must be")
 }
 
 test "other columns are ignored, even if two have the same name" {
