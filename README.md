@@ -40,7 +40,7 @@ The **manifest** is JSON. Its own `cases` are those on no pallet, and either top
 The **scans** are UTF-8 CSV with the header `scan,code,found_in`. Other columns are ignored. A row
 is one line, which ends in LF or CRLF. A quoted cell may hold commas and doubled quotes, but a line
 break in any cell refuses the file. That includes a note of several lines, which can't be told from
-rows that two stray quotes have swallowed.
+rows that two stray quotes have swallowed. A row whose cells are all empty or spaces is skipped.
 
 | Row | Meaning |
 |-|-|
@@ -79,7 +79,7 @@ where there's none.
 Proved, for every run that gets as far as a report:
 
 - **Nothing in the files is lost.** Each pack in the manifest is kept in its own case, and each case
-  on its own pallet. Each line below a scan file's header is blank, or is a whole row that counts as
+  on its own pallet. Each line below a scan file's header is empty, or is a whole row that counts as
   the scan that it says. Nothing is added. No code is blank or declared twice, and no declared label
   is scanned as a pack, or the reverse.
 - **Each pack counts once.** Every pack that was declared or scanned is in exactly one of the four

@@ -222,6 +222,35 @@ test "a note of two lines is refused" with scenarios {
   })
 }
 
+test "a spreadsheet's empty rows are skipped, but a row with only a note isn't" with scenarios {
+  stdout = """
+    Packs: 0 confirmed, 6 inferred, 0 missing, 0 unexpected
+
+    Trusted cases (3)
+      C1  on P1      0 missing  on a sealed pallet
+      C2  on P1      0 missing  on a sealed pallet
+      C5  no pallet  0 missing  seen sealed
+
+    Inferred packs (6)
+      S11  declared in C1
+      S12  declared in C1
+      S21  declared in C2
+      S22  declared in C2
+      S51  declared in C5
+      S52  declared in C5
+
+    """
+  with_example(() => {
+    write_file("m.json", six_packs)
+    rows = ",,,\r\nsealed,P1,,\"wet, 2\"\" tear\"\r\n , \r\n   \r\nsealed,C5,,\r\n,,,,,\r\n"
+    write_file("s.csv", "scan,code,found_in,note\r\n" + rows)
+    expect run_command("m.json s.csv") == CommandResult { exit_code: 0, stdout }
+
+    write_file("s.csv", "scan,code,found_in,note\nsealed,P1,,\n,,,\n,,,check C5\n")
+    expect run_command("m.json s.csv") == refused("s.csv: line 4: the code is blank")
+  })
+}
+
 test "a misread serial number isn't printed as the declared one" with scenarios {
   with_example(() => {
     write_file("odd.csv", header + "sealed,P1,\npack,S11\u{200e},\n")

@@ -1,6 +1,7 @@
 // The pharmacy's account of a delivery: what its staff scanned.
 import csv
 import system
+import unicode
 import ./codes { Code }
 import ./manifests { Kind, Manifest }
 
@@ -127,12 +128,16 @@ fn split_cells(written: Str, line: Size) -> List<Text> {
   reader.row
 }
 
-// The cells of each line that isn't blank.
-spec fn rows_of(lines: [Str]) -> [List<List<u8>>] {
-  lines.filter(line => line != "").map(line => csv.cells_of(line, ','))
+spec fn is_empty_row(line: [u8]) -> Bool {
+  line == "" or every cell in csv.cells_of(line, ',') { holds_code(cell, none) }
 }
 
-// Each line below the header is blank or is one scan, in the file's order, with a cell for each
+// The cells of each line that isn't empty.
+spec fn rows_of(lines: [Str]) -> [List<List<u8>>] {
+  lines.filter(line => not is_empty_row(line)).map(line => csv.cells_of(line, ','))
+}
+
+// Each line below the header is empty or is one scan, in the file's order, with a cell for each
 // column.
 pub spec fn are_read_from(scans: [Scan], text: Str) -> Bool {
   rows = rows_of(text.lines())
@@ -204,6 +209,7 @@ pub fn parse(text: Str, manifest: Manifest) -> List<Scan> {
     if lines[at] == "" { continue }
     line = at + 1
     row = split_cells(lines[at], line)
+    if row.all(cell => unicode.trim(cell) == "") { continue }
     if row.size != names.size { fail csv.ParseError { line, kind: :wrong_cell_count } }
     scan = parse_row(manifest, row[scan_at], row[code_at], row[place_at]) catch problem {
       fail InvalidRow { line, problem }

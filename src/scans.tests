@@ -44,6 +44,20 @@ test "refuses a bad row, and names its line" {
   expect read_scans(header + "pack,1") fails csv.ParseError { line: 2, kind: :wrong_cell_count }
 }
 
+test "skips an empty row of any length, and still counts its line" {
+  empty = each(",,", ",", ",,,,,", "   ", ` ," ",""`, "\t,\u{a0},")
+  expect read_scans(header + "{empty}\nsealed,A,\n{empty}") == [:sealed("A")]
+  expect refusal(header + "{empty}\npack,,A") == "3: the code is blank"
+}
+
+test "a row with anything in it isn't empty, and no empty row may come before the header" {
+  expect refusal("scan,code,found_in,note\n,,,{each("wet", "\u{200b}", `","`)}")
+    == "2: the code is blank"
+  expect read_scans(header + ",,,,x") fails csv.ParseError { line: 2, kind: :wrong_cell_count }
+  expect refusal(header + ",\"{each("\n", "\r")}\",") == "2: {line_break}"
+  expect refusal("\n,,\n" + header) == "2: the header has no column named scan"
+}
+
 test "refuses a label that's scanned as a pack, and a pack that's used as a label" {
   expect refusal(header + "pack,A,") == "2: the manifest declares A as a case, not a pack"
   expect refusal(header + "pack,P,") == "2: the manifest declares P as a pallet, not a pack"
@@ -66,6 +80,7 @@ data Style {
   quotes_all: Bool,
   is_padded: Bool,
   has_blank_lines: Bool,
+  empty_cells: u8?,  // each row is followed by an empty one, of this many cells
   ends_last_line: Bool,
 }
 
@@ -101,7 +116,12 @@ fn Style.cell(self, value: Str) -> Text {
 
 fn Style.file(self, rows: [List<Text>]) -> Text {
   ending = if @has_crlf { "\r\n" } else { "\n" }
-  lines = rows.map(row => row.map(value => @cell(value)).join(","))
+  var lines = List<Text>()
+  for row in rows {
+    lines.push(row.map(value => @cell(value)).join(","))
+    if @empty_cells is some(count) { lines.push(List.filled(count % 8, @cell("")).join(",")) }
+  }
+
   [
     if @has_bom { "\u{feff}" } else { "" },
     lines.join(ending.repeat(if @has_blank_lines { 2 } else { 1 })),
@@ -159,6 +179,7 @@ test "stray quotes never cost a line its scan" (
 // Whole rows, short rows and scraps, with and without a stray quote.
 const odd_lines: List<Text> = [
   "",
+  " ,,",
   "wet",
   `"`,
   `1",,`,
