@@ -33,6 +33,7 @@ one serial number that was found in two places, so read that list even after a 0
 ## The files
 
 The **manifest** is JSON. Its own `cases` are those on no pallet, and either top list may be left out.
+It's refused if it declares no packs at all.
 
     {"pallets": [{"label": "P1", "cases": [{"label": "C1", "packs": ["S11", "S12"]}]}],
      "cases": [{"label": "C5", "packs": ["S51"]}]}
@@ -81,7 +82,7 @@ Proved, for every run that gets as far as a report:
 - **Nothing in the files is lost.** Each pack in the manifest is kept in its own case, and each case
   on its own pallet. Each line below a scan file's header is empty, or is a whole row that counts as
   the scan that it says. Nothing is added. No code is blank or declared twice, and no declared label
-  is scanned as a pack, or the reverse.
+  is scanned as a pack, or the reverse. The manifest has at least one pack.
 - **Each pack counts once.** Every pack that was declared or scanned is in exactly one of the four
   lists, as the table above says, and nothing else is in them. No pack is inferred once another pack
   from its case has been scanned, anywhere.

@@ -104,6 +104,7 @@ fn run(options: Options) -> Bool {
     every scan in scanned { scan.fits(declared) }
   }
 
+  claim before reports.build(declared, _) { declared.case_of.size > 0 }
   claim reports.build.calls.size <= 1
   claim if succeeds {
     any reports.build(declared, scanned) returned _ {

@@ -131,24 +131,30 @@ test "only a settled delivery exits with 0" with scenarios {
 
 test "a case that was never seen exits with 1, although no pack is missing" with scenarios {
   with_example(() => {
-    write_file("one.json", `{"cases": [{"label": "A", "packs": []}]}`)
-    write_file("none.csv", header)
-    expect run_command(each("one.json none.csv", "--json one.json none.csv")).exit_code == 1
+    write_file(
+      "two.json",
+      `{"cases": [{"label": "A", "packs": []}, {"label": "B", "packs": ["1"]}]}`,
+    )
+    write_file("b.csv", header + "sealed,B,\n")
+    expect run_command(each("two.json b.csv", "--json two.json b.csv")).exit_code == 1
   })
 }
 
 test "an undeclared case is to be opened, and its label can't forge a line" with scenarios {
   with_example(() => {
-    write_file("empty.json", `{}`)
-    write_file("odd.csv", header + "sealed,X\u{2028}Y\u{1b}[2J,\n")
-    expect run_command("empty.json odd.csv").stdout == """
-      Packs: 0 confirmed, 0 inferred, 0 missing, 0 unexpected
+    write_file("one.json", `{"cases": [{"label": "A", "packs": ["1"]}]}`)
+    write_file("odd.csv", header + "pack,1,A\nsealed,X\u{2028}Y\u{1b}[2J,\n")
+    expect run_command("one.json odd.csv").stdout == """
+      Packs: 1 confirmed, 0 inferred, 0 missing, 0 unexpected
 
       Cases to open next (1)
         X\\u\{2028}Y\\u\{1b}[2J  not declared
 
       Undeclared labels (1)
         X\\u\{2028}Y\\u\{1b}[2J
+
+      Confirmed packs (1)
+        1  declared in A
 
       """
   })
@@ -169,6 +175,14 @@ test "a bad manifest is named, and there's no report" with scenarios {
     write_file("bad.json", `{"cases": [{"label": "A", "packs": ["1", "1"]}]}`)
     expect run_command("bad.json scans.csv")
       == refused("bad.json: 1 is declared a second time, in case A")
+  })
+}
+
+test "a manifest that has lost its serial numbers settles nothing" with scenarios {
+  with_example(() => {
+    write_file("m.json", `{"pallets": [{"label": "P1", "cases": [{"label": "C1", "packs": []}]}]}`)
+    write_file("s.csv", header + "sealed,P1,\n")
+    expect run_command("m.json s.csv") == refused("m.json: the manifest declares no packs")
   })
 }
 

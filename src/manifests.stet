@@ -64,12 +64,13 @@ spec fn Manifest.keeps(self, before: Manifest) -> Bool {
 }
 
 // `place` is where the listing has the code, as in "in case C1".
-pub type Problem = blank(kind: Kind, place: Text) | repeated(code: Code, place: Text)
+pub type Problem = blank(kind: Kind, place: Text) | repeated(code: Code, place: Text) | no_packs
 
 pub fn Problem.message(self) -> Text {
   match self {
     :blank(kind, place) => "a {kind.name} {place} has a blank code"
     :repeated(code, place) => "{code} is declared a second time, {place}"
+    :no_packs => "the manifest declares no packs"
   }
 }
 
@@ -155,6 +156,9 @@ pub spec fn Manifest.is_read_from(self, source: [u8]) -> Bool {
 // Unknown fields are refused, since a misspelled "pallets" would otherwise declare nothing.
 pub fn parse(source: [u8]) -> Manifest {
   claim if succeeds { result.is_read_from(source) }
+  claim if succeeds { result.case_of.size > 0 }
 
-  from_listing(json.decode_strict<Listing>(source))
+  manifest = from_listing(json.decode_strict<Listing>(source))
+  if manifest.case_of.is_empty() { fail Problem.no_packs }
+  manifest
 }

@@ -39,6 +39,17 @@ test "refuses a blank code" {
     == "a pallet among the pallets has a blank code"
 }
 
+test "refuses a manifest that declares no pack" {
+  source = each(
+    `{}`,
+    `{"pallets": [], "cases": []}`,
+    `{"pallets": [{"label": "P", "cases": []}]}`,
+    `{"cases": [{"label": "A", "packs": []}]}`,
+  )
+
+  expect refusal(source) == "the manifest declares no packs"
+}
+
 test "refuses a file of another shape" {
   source = each(
     "",
@@ -98,7 +109,7 @@ fn Supplier.list_cases(
   cases
 }
 
-test "a listing is read in full, unless it has a blank or repeated code" (
+test "a listing is read in full, unless it has a blank or repeated code, or no pack" (
   pallets: Few<Few<PackCount>>,
   loose: Few<PackCount>,
   padding: Padding,
@@ -119,6 +130,11 @@ test "a listing is read in full, unless it has a blank or repeated code" (
   source = json.encode(listing)
   if not supplier.is_valid {
     expect refusal(source) != "accepted"
+    return
+  }
+
+  if not expected.any(line => line.starts_with("pack ")) {
+    expect refusal(source) == "the manifest declares no packs"
     return
   }
 

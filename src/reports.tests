@@ -37,11 +37,13 @@ test "a sealed case whose packs all turned up elsewhere still has to be opened" 
 }
 
 test "a case in doubt has to be found, even if no pack of it is missing" {
-  manifest = manifests.parse(`{"cases": [{"label": "empty", "packs": []}]}`)
-  report = build(manifest, [])
+  manifest =
+    manifests.parse(`{"cases": [{"label": "empty", "packs": []}, {"label": "A", "packs": ["a"]}]}`)
+  report = build(manifest, [:sealed("A")])
   expect report.missing == [] and report.cases_to_find == ["empty"]
   expect not report.is_settled()
-  expect build(manifest, [each(Scan.sealed("empty"), Scan.opened("empty"))]).is_settled()
+  expect build(manifest, [:sealed("A"), each(Scan.sealed("empty"), Scan.opened("empty"))])
+    .is_settled()
 }
 
 test "following the lists settles a stray pack" {
