@@ -26,9 +26,9 @@ After more scanning, run it again with all the files. `--json` prints the report
     tmp/main --json example/manifest.json example/scans.csv example/follow-up.csv
 
 It exits with 0 if the delivery is settled: no pack is missing or unexpected, no case is left to open
-or find, and no label is undeclared. Otherwise it exits with 1, or with 2 if a file is invalid or
-can't be read, or the report can't be written. A settled delivery can still have surprises, such as
-one serial number that was found in two places, so read that list even after a 0.
+or find, no label is undeclared, and there's no possible copy. Otherwise it exits with 1, or with 2
+if a file is invalid or can't be read, or the report can't be written. A settled delivery can still
+have surprises, such as a pack that was found only in the wrong case.
 
 ## The files
 
@@ -71,9 +71,17 @@ packs first, and then any sealed container that wasn't declared. Other unopened 
 trusted only need their labels scanned. A *surprise* is a place where a pack was found although it
 wasn't declared there.
 
+A serial number, declared or not, is a *possible copy* if it was scanned in two or more places. Each
+`found_in` label is a place, and loose is one place. The pack still counts once, but it may be
+falsified, so it holds the delivery. If it was a slip, correct the row.
+
+    Possible copies (1)
+      S51  found loose, in C1, in C5
+
 In JSON, a case's `standing` is `sealed` or `on_sealed_pallet` if it's trusted, and otherwise `opened`,
 `lost_a_pack`, `on_doubtful_pallet` or `not_seen`. `pallet`, `declared_in` and `found_in` are left out
-where there's none.
+where there's none. `possible_copies` is always there, and each entry has all three fields, as in
+`{"serial":"S51","loose":true,"found_in":["C1","C5"]}`.
 
 ## What's proved, and what's tested
 

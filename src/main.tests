@@ -62,7 +62,7 @@ test "the example's report" with scenarios {
 
 test "the example's report as JSON" with scenarios {
   stdout = [
-    `{"cases_to_open":["C3"],"cases_to_find":["C4"],"undeclared_labels":[],`,
+    `{"cases_to_open":["C3"],"cases_to_find":["C4"],"undeclared_labels":[],"possible_copies":[],`,
     `"surprises":[{"serial":"S31","declared_in":"C3","found_in":"C1"},{"serial":"S99"}],`,
     `"cases":{"C1":{"pallet":"P1","standing":"opened","missing_packs":1},`,
     `"C2":{"pallet":"P1","standing":"on_sealed_pallet","missing_packs":0},`,
@@ -291,5 +291,85 @@ test "a long code that was scanned by mistake doesn't widen the other rows" with
     write_file("long.csv", header + "pack,S99,\npack,{"Q".repeat(2900)},\n")
     report = run_command("manifest.json long.csv").stdout
     expect report.lines().first_where(line => line.contains("S99"))?.size == 32
+  })
+}
+
+test "one serial number in two places holds the delivery, even from two files" with scenarios {
+  stdout = """
+    Packs: 2 confirmed, 4 inferred, 0 missing, 0 unexpected
+
+    Possible copies (1)
+      S51  found loose, in C5
+
+    Surprises (1)
+      S51  declared in C5  found loose
+
+    Trusted cases (2)
+      C1  on P1  0 missing  on a sealed pallet
+      C2  on P1  0 missing  on a sealed pallet
+
+    Confirmed packs (2)
+      S51  declared in C5
+      S52  declared in C5
+
+    Inferred packs (4)
+      S11  declared in C1
+      S12  declared in C1
+      S21  declared in C2
+      S22  declared in C2
+
+    """
+  with_example(() => {
+    write_file("m.json", six_packs)
+    write_file("a.csv", header + "sealed,P1,\npack,S51,C5\npack,S52,C5\n")
+    write_file("b.csv", header + "pack,S51,\n")
+    expect run_command("m.json a.csv b.csv") == CommandResult { exit_code: 1, stdout }
+  })
+}
+
+test "possible copies as JSON" with scenarios {
+  rows = "pack,S99,C5\npack,S51,C5\npack,S51,C1\npack,S99,C1\n"
+    + "pack,S51,\npack,S52,C5\npack,S52,C5\nsealed,C2,\n"
+  stdout = [
+    `{"cases_to_open":[],"cases_to_find":[],"undeclared_labels":[],`,
+    `"possible_copies":[{"serial":"S51","loose":true,"found_in":["C1","C5"]},`,
+    `{"serial":"S99","loose":false,"found_in":["C1","C5"]}],`,
+    `"surprises":[{"serial":"S51","declared_in":"C5"},`,
+    `{"serial":"S51","declared_in":"C5","found_in":"C1"},{"serial":"S99","found_in":"C1"},`,
+    `{"serial":"S99","found_in":"C5"}],`,
+    `"cases":{"C1":{"pallet":"P1","standing":"opened","missing_packs":2},`,
+    `"C2":{"pallet":"P1","standing":"sealed","missing_packs":0},`,
+    `"C5":{"standing":"opened","missing_packs":0}},"confirmed":["S51","S52"],`,
+    `"inferred":["S21","S22"],"missing":["S11","S12"],"unexpected":["S99"]}`,
+    "\n",
+  ].join("")
+  with_example(() => {
+    write_file("m.json", six_packs)
+    write_file("s.csv", header + rows)
+    expect run_command("--json m.json s.csv") == CommandResult { exit_code: 1, stdout }
+    expect run_command("m.json s.csv").stdout.contains(
+      "\nPossible copies (2)\n  S51  found loose, in C1, in C5\n  S99  found in C1, in C5\n\n"
+    )
+  })
+}
+
+test "repeated scans and other surprises don't hold a delivery" with scenarios {
+  rows = "pack,S11,C2\npack,S11,C2\npack,S12,C1\npack,S21,C1\n"
+    + "pack,S22,C2\npack,S51,\npack,S51,\npack,S52,C5\n"
+  stdout = [
+    `{"cases_to_open":[],"cases_to_find":[],"undeclared_labels":[],"possible_copies":[],`,
+    `"surprises":[{"serial":"S11","declared_in":"C1","found_in":"C2"},`,
+    `{"serial":"S21","declared_in":"C2","found_in":"C1"},{"serial":"S51","declared_in":"C5"}],`,
+    `"cases":{"C1":{"pallet":"P1","standing":"opened","missing_packs":0},`,
+    `"C2":{"pallet":"P1","standing":"opened","missing_packs":0},`,
+    `"C5":{"standing":"opened","missing_packs":0}},`,
+    `"confirmed":["S11","S12","S21","S22","S51","S52"],"inferred":[],"missing":[],`,
+    `"unexpected":[]}`,
+    "\n",
+  ].join("")
+  with_example(() => {
+    write_file("m.json", six_packs)
+    write_file("s.csv", header + rows)
+    expect run_command("--json m.json s.csv") == CommandResult { exit_code: 0, stdout }
   })
 }

@@ -103,10 +103,22 @@ fn Delivery.cases_in_doubt(self) -> List<Label> {
     .filter(label => not @is_open(label) and not @is_trusted(label))
 }
 
+// Loose comes first, and then the labels in alphabetical order.
+fn Delivery.places(self, serial: Serial) -> List<Text> {
+  labels = Label.all.filter(label => @sightings().has((serial, some(label))))
+  loose: List<Text> = if @sightings().has((serial, none)) { ["loose"] } else { [] }
+  loose + names(labels).sorted()
+}
+
+fn Delivery.possible_copies(self) -> List<Serial> {
+  Serial.all.filter(serial => @places(serial).size >= 2).sorted_by(serial => serial.name)
+}
+
 pub fn Delivery.is_settled(self) -> Bool {
   Serial.all.all(serial => @status(serial) != "missing" and @status(serial) != "unexpected")
     and case_labels.all(label => @is_open(label) or @is_trusted(label))
     and not undeclared_labels.any(label => @was_seen(label))
+    and @possible_copies().is_empty()
 }
 
 fn names(labels: [Label]) -> List<Text> { labels.map(label => "{label.name}") }
@@ -165,6 +177,10 @@ test "the report agrees with the model" (delivery: Delivery) {
   expect report.cases_to_find == names(in_doubt.filter(label => not delivery.has_stray(label)))
   expect report.undeclared_labels == names(undeclared)
 
+  expect report.possible_copies.map(
+    found => "{found.serial}:{if found.loose { "loose " } else { "" }}{found.found_in.join(" ")}"
+  ) == delivery.possible_copies().map(serial => "{serial.name}:{delivery.places(serial).join(" ")}")
+
   for found in report.surprises {
     expect Serial.from_name(found.serial) is some(serial)
       and found.declared_in == delivery.home(serial)?.name
@@ -194,4 +210,19 @@ test "a delivery is settled when the model says so" (delivery: Delivery, unseen:
   }
 
   expect nearly.report().is_settled() == nearly.is_settled()
+}
+
+// With every case opened and every pack in its own, no case or pack is left in doubt.
+test "one more scan of a pack holds a delivery, unless it's a repeat" (
+  delivery: Delivery,
+  serial: Serial,
+  place: Label?,
+) {
+  packs = Serial.all.filter(declared => delivery.home(declared) is not none)
+  steps =
+    case_labels.map(label => Step.opened(label)) + packs.map(declared => Step.in_its_case(declared))
+  expect Delivery { ..delivery, steps }.report().is_settled()
+
+  again = Delivery { ..delivery, steps: steps + [Step.found(serial, place)] }
+  expect again.report().is_settled() == (packs.has(serial) and place == delivery.home(serial))
 }

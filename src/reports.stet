@@ -13,10 +13,14 @@ pub data CaseSummary { pallet: Code?, standing: Standing, missing_packs: Int = 0
 // A place where a pack was found although it wasn't declared there.
 pub data Surprise { serial: Code, declared_in: Code?, found_in: Code? }
 
+// A serial number that was scanned in more than one place, so it may be on a falsified pack.
+pub data PossibleCopy { serial: Code, loose: Bool, found_in: List<Code> }
+
 pub data Report {
   cases_to_open: List<Code>,
   cases_to_find: List<Code>,  // nothing speaks against these, so their own labels would settle them
   undeclared_labels: List<Code>,
+  possible_copies: List<PossibleCopy>,
   surprises: List<Surprise>,
   cases: Map<Code, CaseSummary>,
   confirmed: List<Code>,
@@ -28,11 +32,13 @@ pub data Report {
 // Other programs read these names, and those of the standings, through --json.
 pub Report is Json
 
-// A surprise alone needs no more work, if every pack and label has since been accounted for.
+// Only a possible copy needs more work once every pack and label has been accounted for. Other
+// surprises don't.
 pub fn Report.is_settled(self) -> Bool {
-  [@missing, @unexpected, @cases_to_open, @cases_to_find, @undeclared_labels].all(
-    list => list.is_empty()
-  )
+  @possible_copies.is_empty()
+    and [@missing, @unexpected, @cases_to_open, @cases_to_find, @undeclared_labels].all(
+      list => list.is_empty()
+    )
 }
 
 spec fn times_in(list: [Code], code: Code) -> Int { list.count(item => item == code) }
@@ -195,6 +201,35 @@ fn find_surprises(manifest: Manifest, scans: [Scan]) -> List<Surprise> {
   surprises
 }
 
+// Of two places, one must be a surprise. So the usual pack, which has none, needn't be tracked.
+fn serials_in_two_places(scans: [Scan], surprises: [Surprise]) -> Set<Code> {
+  one_place = Map.of(surprises, surprise => (surprise.serial[..], surprise.found_in))
+  var serials = Set<Code>()
+  for scan in scans {
+    :pack(serial, found_in) = scan else continue
+    if one_place.get(serial) is some(place) and place != found_in { serials.add(serial) }
+  }
+
+  serials
+}
+
+data Places { loose: Bool = false, labels: Set<Code> = Set() }
+
+fn find_possible_copies(scans: [Scan], serials: Set<Code>) -> List<PossibleCopy> {
+  var places = Map<Code, Places>()
+  for scan in scans {
+    :pack(serial, found_in) = scan else continue
+    if not serials.has(serial) { continue }
+    edit found = places.get_or_insert(serial, Places {})
+    if found_in is some(label) { found.labels.add(label) } else { found.loose = true }
+  }
+
+  ascending(places.keys()).map(serial => {
+    found = places[serial]
+    PossibleCopy { serial, loose: found.loose, found_in: ascending(found.labels.keys()) }
+  })
+}
+
 // The list has each pack that's due this status once, and nothing else.
 spec fn lists_exactly(list: [Code], status: Status, manifest: Manifest, scans: [Scan]) -> Bool {
   every serial: Code {
@@ -268,6 +303,7 @@ pub fn build(manifest: Manifest, scans: [Scan]) -> Report {
   verdict = trust.reconcile(manifest, scans)
   cases = summarize_cases(manifest, verdict)
   declared = manifest.case_of.keys()
+  surprises = find_surprises(manifest, scans)
 
   // Without this, the order of the packs needs a long search.
   prove every status: Status {
@@ -288,7 +324,8 @@ pub fn build(manifest: Manifest, scans: [Scan]) -> Report {
       standing => standing is :not_seen | :on_doubtful_pallet,
     ),
     undeclared_labels: ascending(verdict.undeclared_unopened + verdict.undeclared_opened),
-    surprises: find_surprises(manifest, scans),
+    possible_copies: find_possible_copies(scans, serials_in_two_places(scans, surprises)),
+    surprises,
     cases,
     confirmed: packs_with(verdict, :confirmed, declared),
     inferred: packs_with(verdict, :inferred, declared),

@@ -77,3 +77,20 @@ test "each surprising place is listed once" {
     Surprise { serial: "x", declared_in: none, found_in: "A" },
   ]
 }
+
+test "a possible copy is listed once, with each of its places, declared or not" {
+  scans: List<Scan> = [
+    :pack("x", "P"),
+    :pack("d1", "D"),
+    :pack("x", "A"),
+    :pack("d1", none),
+    :pack("d1", "B"),
+    :pack("d1", "D"),
+    :pack("b1", none),
+    :pack("b1", none),
+  ]
+  expect report_for(each(scans, scans.reversed())).possible_copies == [
+    PossibleCopy { serial: "d1", loose: true, found_in: ["B", "D"] },
+    PossibleCopy { serial: "x", loose: false, found_in: ["A", "P"] },
+  ]
+}

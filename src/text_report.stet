@@ -2,7 +2,7 @@
 import unicode
 import ./codes { Code }
 import ./manifests { Manifest }
-import ./reports { Report, Surprise }
+import ./reports { PossibleCopy, Report, Surprise }
 import ./trust { Standing }
 
 table describe(standing: Standing) -> Str {
@@ -18,6 +18,12 @@ fn case_row(report: Report, label: Code) -> List<Text> {
   case = report.cases.get(label) else return [label, "not declared"]
   place = if case.pallet is some(pallet) { "on {pallet}" } else { "no pallet" }
   [label, place, "{case.missing_packs} missing", describe(case.standing)]
+}
+
+fn copy_row(found: PossibleCopy) -> List<Text> {
+  var places = found.found_in.map(label => "in {label}")
+  if found.loose { places.insert(0, "loose") }
+  [found.serial, "found {places.join(", ")}"]
 }
 
 fn surprise_row(surprise: Surprise) -> List<Text> {
@@ -78,6 +84,7 @@ pub fn render(report: Report, manifest: Manifest) -> Text {
     section("Cases to open next", report.cases_to_open, label => case_row(report, label)),
     section("Cases to find and scan", report.cases_to_find, label => case_row(report, label)),
     section("Undeclared labels", report.undeclared_labels, label => [label]),
+    section("Possible copies", report.possible_copies, copy_row),
     section("Surprises", report.surprises, surprise_row),
     section("Trusted cases", trusted, label => case_row(report, label)),
     section("Unexpected packs", report.unexpected, serial => [serial]),

@@ -48,6 +48,13 @@ test "the text has each of the report's lists under its own heading" (delivery: 
     ("Cases to find and scan", case_lines(report, report.cases_to_find)),
     ("Undeclared labels", report.undeclared_labels.map(label => "{label}")),
     (
+      "Possible copies",
+      report.possible_copies.map(found => {
+        loose = if found.loose { "loose, " } else { "" }
+        "{found.serial}|found {loose}in {found.found_in.join(", in ")}"
+      }),
+    ),
+    (
       "Surprises",
       report.surprises.map(found => {
         declared = or_else("declared in", found.declared_in, "not declared")
@@ -104,6 +111,7 @@ fn render_codes_with(middle: Str) -> Text {
     :sealed("<C{middle}>"),
     :pack("<a{middle}>", "<Z{middle}>"),
     :pack("<z{middle}>", none),
+    :pack("<z{middle}>", "<Z{middle}>"),
   ]
 
   render(reports.build(manifest, scanned), manifest)

@@ -64,5 +64,12 @@ awk 'NR == 1; NR > 101 { rows[NR] = $0 } END { for (n = NR; n > 101; n--) print 
 expect_exit 1 "$PROGRAM" manifest.json packs.csv labels.csv > again
 cmp report again
 
+# Each pack that was scanned in its case turns up loose as well.
+awk 'BEGIN { print "scan,code,found_in"; for (n = 0; n < 250000; n++) print "pack,S" n "," }' \
+  > loose.csv
+expect_exit 1 "$PROGRAM" manifest.json scans.csv loose.csv > copies
+grep -qx 'Possible copies (250000)' copies
+[ "$(grep -c '  found loose, in C[0-9]*$' copies)" -eq 250000 ]
+
 # A report that couldn't be written mustn't pass for a verdict.
 [ ! -c /dev/full ] || expect_exit 2 "$PROGRAM" manifest.json scans.csv > /dev/full
