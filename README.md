@@ -94,26 +94,32 @@ Proved, for every run that gets as far as a report:
 - **Each pack counts once.** Every pack that was declared or scanned is in exactly one of the four
   lists, as the table above says, and nothing else is in them. No pack is inferred once another pack
   from its case has been scanned, anywhere.
+- **The possible copies are exactly the serial numbers that were scanned in more than one place,**
+  each with all of its places and no others.
 - **The rest of the report follows the rules above.** That covers the cases to open and to find, the
   undeclared labels, the surprises, and each case's pallet, standing and number of missing packs.
 - **Each list is in order, with no repeats.** Declared packs and cases keep the supplier's order,
   except that those to open or find have the most missing packs first. Unexpected packs, undeclared
-  labels and surprises go by their codes.
-- **Repeating or reordering scans changes nothing in the report,** not even the order of a list.
+  labels, possible copies and surprises go by their codes.
+- **Scanning something again in the same place, or in another order, changes nothing in the
+  report,** not even the order of a list.
 - **Exit code 0 means settled.** Once the report is written, the code is 0 if every declared pack was
-  scanned or is in a trusted case, every declared case was opened or is trusted, and nothing
-  undeclared was scanned. Otherwise it's 1. So after a 0, each pack that nobody scanned is in an
-  unopened case that was seen sealed, by its own label or its pallet's, and no pack of that case was
-  scanned anywhere. If reading a file or writing the report fails, the code is 2.
+  scanned or is in a trusted case, every declared case was opened or is trusted, nothing undeclared
+  was scanned, and no serial number was scanned in two places. Otherwise it's 1. So after a 0, each
+  pack that nobody scanned is in an unopened case that was seen sealed, by its own label or its
+  pallet's, and no pack of that case was scanned anywhere. If reading a file or writing the report
+  fails, the code is 2.
 
 The proofs rely on Stet's libraries to read files and to parse JSON, CSV and spaces. They stop at the
 report's contents, before it's printed, and say nothing of a run that panics or runs out of memory.
 They can't tell whether the scans are true, whether staff recorded a pack's `found_in`, or whether a
-scan file has lost its last lines.
+scan file has lost its last lines. Two packs with one serial number that are found in the same
+place, or both loose, look like one pack that was scanned twice.
 
 Only tested:
 
-- that valid files are accepted, the names of the manifest's fields, and the message for a bad file
+- that valid files are accepted, including those with empty rows
+- the names of the manifest's fields, and the message and line number for a bad file
 - printing the report as text or JSON, including the text's totals and its list of trusted cases
 - reading the command line, where `--help` also exits with 0
 

@@ -175,6 +175,7 @@ spec fn are_the_surprises(list: [Surprise], manifest: Manifest, scans: [Scan]) -
 
 fn find_surprises(manifest: Manifest, scans: [Scan]) -> List<Surprise> {
   claim are_the_surprises(result, manifest, scans)
+  claim show_each_copy(result, scans) by { each_copy_is_a_surprise(result, manifest, scans) }
 
   var surprises = List<Surprise>()
   for at, scan in scans {
@@ -201,11 +202,36 @@ fn find_surprises(manifest: Manifest, scans: [Scan]) -> List<Surprise> {
   surprises
 }
 
+// Each surprise was really scanned, and each possible copy has one.
+spec fn show_each_copy(surprises: [Surprise], scans: [Scan]) -> Bool {
+  (every surprise in surprises { scans.has(:pack(surprise.serial, surprise.found_in)) })
+    and every serial: Code {
+      if rules.is_possible_copy(scans, serial) {
+        surprises.any(surprise => surprise.serial == serial)
+      }
+    }
+}
+
 // Of two places, one must be a surprise. So the usual pack, which has none, needn't be tracked.
 fn serials_in_two_places(scans: [Scan], surprises: [Surprise]) -> Set<Code> {
+  proved require show_each_copy(surprises, scans)
+  claim every serial: Code { result.has(serial) == rules.is_possible_copy(scans, serial) }
+
   one_place = Map.of(surprises, surprise => (surprise.serial[..], surprise.found_in))
+  prove every surprise in surprises { one_place.has(surprise.serial) }
+  prove every serial: Code {
+    if one_place.get(serial) is some(place) { scans.has(:pack(serial, place)) }
+  }
+
   var serials = Set<Code>()
-  for scan in scans {
+  for at, scan in scans {
+    invariant every serial in serials { rules.is_possible_copy(scans, serial) }
+    invariant every done in scans[..at] {
+      if done is :pack(serial, found_in) and one_place.get(serial) is some(place) {
+        place == found_in or serials.has(serial)
+      }
+    }
+
     :pack(serial, found_in) = scan else continue
     if one_place.get(serial) is some(place) and place != found_in { serials.add(serial) }
   }
@@ -215,19 +241,52 @@ fn serials_in_two_places(scans: [Scan], surprises: [Surprise]) -> Set<Code> {
 
 data Places { loose: Bool = false, labels: Set<Code> = Set() }
 
-fn find_possible_copies(scans: [Scan], serials: Set<Code>) -> List<PossibleCopy> {
+fn Places.to_copy(self, serial: Code) -> PossibleCopy {
+  claim result.serial == serial and result.loose == @loose and is_ascending(result.found_in)
+  claim every label: Code { result.found_in.has(label) == @labels.has(label) }
+
+  PossibleCopy { serial, loose: @loose, found_in: ascending(@labels.keys()) }
+}
+
+// It has each place where its serial number was scanned, and no other.
+spec fn PossibleCopy.has_its_places(self, scans: [Scan]) -> Bool {
+  @loose == scans.has(:pack(@serial, none))
+    and (every label: Code { @found_in.has(label) == scans.has(:pack(@serial, label)) })
+    and is_ascending(@found_in)
+}
+
+spec fn are_the_copies(list: [PossibleCopy], scans: [Scan]) -> Bool {
+  (every serial: Code {
+    list.any(found => found.serial == serial) == rules.is_possible_copy(scans, serial)
+  })
+    and (every found in list { found.has_its_places(scans) })
+    and list.strictly_sorted((one, other) => one.serial < other.serial)
+}
+
+fn find_possible_copies(scans: [Scan], surprises: [Surprise]) -> List<PossibleCopy> {
+  proved require show_each_copy(surprises, scans)
+  claim are_the_copies(result, scans)
+
+  serials = serials_in_two_places(scans, surprises)
   var places = Map<Code, Places>()
-  for scan in scans {
+  for at, scan in scans {
+    invariant every serial: Code {
+      places.has(serial) == (serials.has(serial) and rules.was_scanned(scans[..at], serial))
+    }
+
+    invariant every serial, found in places {
+      found.loose == scans[..at].has(:pack(serial, none)) and every label: Code {
+        found.labels.has(label) == scans[..at].has(:pack(serial, label))
+      }
+    }
+
     :pack(serial, found_in) = scan else continue
     if not serials.has(serial) { continue }
     edit found = places.get_or_insert(serial, Places {})
     if found_in is some(label) { found.labels.add(label) } else { found.loose = true }
   }
 
-  ascending(places.keys()).map(serial => {
-    found = places[serial]
-    PossibleCopy { serial, loose: found.loose, found_in: ascending(found.labels.keys()) }
-  })
+  ascending(places.keys()).map(serial => places[serial].to_copy(serial))
 }
 
 // The list has each pack that's due this status once, and nothing else.
@@ -281,6 +340,7 @@ pub fn build(manifest: Manifest, scans: [Scan]) -> Report {
     result.undeclared_labels.has(label) == rules.is_undeclared_label(manifest, scans, label)
   }
 
+  claim are_the_copies(result.possible_copies, scans)
   claim are_the_surprises(result.surprises, manifest, scans)
   claim result.is_settled() == rules.is_settled(manifest, scans)
 
@@ -324,7 +384,7 @@ pub fn build(manifest: Manifest, scans: [Scan]) -> Report {
       standing => standing is :not_seen | :on_doubtful_pallet,
     ),
     undeclared_labels: ascending(verdict.undeclared_unopened + verdict.undeclared_opened),
-    possible_copies: find_possible_copies(scans, serials_in_two_places(scans, surprises)),
+    possible_copies: find_possible_copies(scans, surprises),
     surprises,
     cases,
     confirmed: packs_with(verdict, :confirmed, declared),
@@ -353,6 +413,10 @@ pub fn build(manifest: Manifest, scans: [Scan]) -> Report {
 
   prove if report.undeclared_labels.first() is some(label) {
     report.undeclared_labels.has(label) and not is_settled
+  }
+
+  prove if report.possible_copies.first() is some(found) {
+    rules.is_possible_copy(scans, found.serial) and not is_settled
   }
 
   report
@@ -386,6 +450,18 @@ pub proof fn an_undeclared_pack_never_settles(manifest: Manifest, scans: [Scan],
   claim if build(manifest, scans) returns report { not report.is_settled() }
 }
 
+// The harm: the pharmacy is told that it's done, while two of its packs may bear one serial number.
+pub proof fn a_pack_in_two_places_never_settles(
+  manifest: Manifest,
+  scans: [Scan],
+  serial: Code,
+  here: Code?,
+  there: Code?,
+) {
+  require scans.has(:pack(serial, here)), scans.has(:pack(serial, there)), here != there
+  claim if build(manifest, scans) returns report { not report.is_settled() }
+}
+
 // The whole report is the same, down to the order of each list.
 pub proof fn repeats_and_order_change_no_report(manifest: Manifest, scans: [Scan], others: [Scan]) {
   require every scan in scans { others.has(scan) }
@@ -415,6 +491,7 @@ pub proof fn repeats_and_order_change_no_report(manifest: Manifest, scans: [Scan
       }
 
       one_ascending_order(one.unexpected, other.unexpected)
+      same_copies(one.possible_copies, other.possible_copies, scans, others)
       same_surprises(one.surprises, other.surprises, manifest, scans, others)
       prove identical(one.confirmed, other.confirmed)
       prove identical(one.inferred, other.inferred)

@@ -1,4 +1,4 @@
-// Lemmas which show that the claims on `build` leave room for just one report.
+// Lemmas for the claims on `build`. Most show that those leave room for just one report.
 part of reports
 
 proof fn same_packs_are_due(manifest: Manifest, scans: [Scan], others: [Scan]) {
@@ -61,4 +61,42 @@ proof fn same_surprises(
   claim identical(one, other)
 
   same_members_sorted(one, other, (a, b) => a.goes_before(b))
+}
+
+proof fn same_copies(one: [PossibleCopy], other: [PossibleCopy], scans: [Scan], others: [Scan]) {
+  require every scan in scans { others.has(scan) }
+  require every scan in others { scans.has(scan) }
+  require are_the_copies(one, scans), are_the_copies(other, others)
+  claim identical(one, other)
+
+  prove every serial: Code {
+    rules.is_possible_copy(scans, serial) == rules.is_possible_copy(others, serial)
+  }
+
+  prove every a in one {
+    every b in other {
+      if a.serial == b.serial { identical(a, b) }
+    }
+  } by {
+    if a.serial == b.serial { one_ascending_order(a.found_in, b.found_in) }
+  }
+
+  prove every a in one { other.has(a) }
+  prove every b in other { one.has(b) }
+
+  same_members_sorted(one, other, (a, b) => a.serial < b.serial)
+}
+
+proof fn each_copy_is_a_surprise(surprises: [Surprise], manifest: Manifest, scans: [Scan]) {
+  require are_the_surprises(surprises, manifest, scans)
+  claim show_each_copy(surprises, scans)
+
+  prove every serial: Code {
+    every found_in: Code? {
+      declared_in = manifest.case_of.get(serial)
+      if scans.has(:pack(serial, found_in)) and found_in != declared_in {
+        surprises.has(Surprise { serial, declared_in, found_in })
+      }
+    }
+  }
 }

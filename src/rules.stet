@@ -74,7 +74,17 @@ pub spec fn is_undeclared_label(manifest: Manifest, scans: [Scan], label: Code) 
   not is_declared(manifest, label) and (was_seen_sealed(scans, label) or was_opened(scans, label))
 }
 
-// Every declared pack and case is accounted for, and nothing else has turned up.
+// Each label is a place, and loose is one too.
+pub spec fn is_possible_copy(scans: [Scan], serial: Code) -> Bool {
+  any here: Code? {
+    any there: Code? {
+      here != there and scans.has(:pack(serial, here)) and scans.has(:pack(serial, there))
+    }
+  }
+}
+
+// Every declared pack and case is accounted for, nothing else has turned up, and no pack has turned
+// up in two places.
 pub spec fn is_settled(manifest: Manifest, scans: [Scan]) -> Bool {
   (every serial, label in manifest.case_of {
     was_scanned(scans, serial) or is_trusted(manifest, scans, label)
@@ -86,6 +96,7 @@ pub spec fn is_settled(manifest: Manifest, scans: [Scan]) -> Bool {
       manifest.case_of.has(serial) or not was_scanned(scans, serial)
     })
     and (every label: Code { not is_undeclared_label(manifest, scans, label) })
+    and (every serial: Code { not is_possible_copy(scans, serial) })
 }
 
 pub proof fn only_the_set_of_scans_counts(manifest: Manifest, scans: [Scan], others: [Scan]) {
