@@ -493,9 +493,6 @@ pub proof fn repeats_and_order_change_no_report(manifest: Manifest, scans: [Scan
       one_ascending_order(one.unexpected, other.unexpected)
       same_copies(one.possible_copies, other.possible_copies, scans, others)
       same_surprises(one.surprises, other.surprises, manifest, scans, others)
-      prove identical(one.confirmed, other.confirmed)
-      prove identical(one.inferred, other.inferred)
-      prove identical(one.missing, other.missing)
     }
   }
 }

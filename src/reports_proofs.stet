@@ -69,10 +69,6 @@ proof fn same_copies(one: [PossibleCopy], other: [PossibleCopy], scans: [Scan], 
   require are_the_copies(one, scans), are_the_copies(other, others)
   claim identical(one, other)
 
-  prove every serial: Code {
-    rules.is_possible_copy(scans, serial) == rules.is_possible_copy(others, serial)
-  }
-
   prove every a in one {
     every b in other {
       if a.serial == b.serial { identical(a, b) }
@@ -80,9 +76,6 @@ proof fn same_copies(one: [PossibleCopy], other: [PossibleCopy], scans: [Scan], 
   } by {
     if a.serial == b.serial { one_ascending_order(a.found_in, b.found_in) }
   }
-
-  prove every a in one { other.has(a) }
-  prove every b in other { one.has(b) }
 
   same_members_sorted(one, other, (a, b) => a.serial < b.serial)
 }
