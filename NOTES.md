@@ -26,6 +26,8 @@ None.
 ## Other rules
 
 - A scan file can't have two columns named `scan`, `code` or `found_in`, in any capitals.
+- A CR outside quotes that isn't part of a CRLF, and a quote that's never closed, are refused with
+  the same message as a line break in a cell.
 - The spaces in an empty row are those that are dropped around a code, so tabs and no-break spaces
   count. Only blank lines may come before the header.
 - Opening a case doesn't cost its pallet its trust, even if the case is short or holds a foreign
