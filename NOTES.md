@@ -15,13 +15,20 @@ None.
 5. Every unopened case that has lost a pack is on the list to open next.
 6. Scanning something again in the same place, or in another order, changes nothing.
 7. A delivery is settled exactly when every declared pack is confirmed or inferred, every declared
-   case is opened or trusted, nothing undeclared was scanned, and there's no possible copy. Only
-   then does a report exit with 0.
+   case is opened or trusted, nothing undeclared was scanned, and there's no possible copy, mismatch
+   or short-dated pack. Only then does a report exit with 0.
 8. The report is made from every pack in the manifest and every scan file. A file that can't be read
    in full stops it, and so does a manifest that declares no pack.
 9. Every line of a scan file below its header is read as one scan, or is empty, or stops the report.
 10. The possible copies are exactly the serial numbers, declared or not, that were scanned in more
     than one place. Each `found_in` label is a place, and loose is one place.
+11. With `--gs1`, how a barcode is spelled never changes the report, and packs that differ in product
+    or serial are never taken for one. A code that isn't a valid barcode stops the report.
+12. With `--gs1`, the mismatches are exactly the packs, declared or scanned, to which the manifest
+    and the scans together give two different lots or two different dates. A label gives none.
+13. With `--good-until`, the short-dated packs are exactly those, declared or scanned, whose earliest
+    date is before that day, or that have no date.
+14. Without `--gs1`, no code is read as a barcode, and the report says nothing of lots or dates.
 
 ## Other rules
 
@@ -34,8 +41,16 @@ None.
   pack. Staff can record the pallet as `opened` to withdraw it.
 - A loose pack is a stray even if its case was opened, since scans have no order. So staff who open
   a case and leave `found_in` blank cost its pallet its trust.
-- A misread code, such as `S11` with an invisible character or a scanner's prefix, is another pack.
-  It's unexpected, but the real S11 and its case keep their trust.
+- Without `--gs1`, a misread code, such as `S11` with an invisible character or a scanner's prefix,
+  is another pack. It's unexpected, but the real S11 and its case keep their trust.
+- With `--gs1`, spaces around a code are still dropped, and a blank code gets the same message as
+  without it. A cell with only a separator or a scanner's prefix isn't blank, and is refused.
+- A bracketed barcode can't have a scanner's prefix or a separator, and nothing may come before a
+  raw one's prefix.
+- A field is repeated even if both values are the same. 710 to 715 are six different fields.
+- A `(00)` code that's given as a pack is refused as a bad barcode, declared or not.
+- Day 00 and the month's last day are one date. Lots ascend character by character, so `L10` comes
+  before `L8`.
 - A pack that was scanned both in its own case and elsewhere still counts as having strayed, since
   a second scan can't be told from a second pack with a copied serial number.
 - A declared case with no packs still has to be seen before the delivery is settled. A pallet
