@@ -1,0 +1,155 @@
+// Reads a GS1 barcode, whether it's bracketed or raw, and in whatever order it has its fields.
+import time { Date }
+import ./codes { Code }
+
+// A value has that many digits, or else varies in length. 710 to 715 are national product numbers.
+pub table Key | number: Str | digits: Size? = none {
+  container   | "00"        | 18
+  product     | "01"        | 14
+  lot         | "10"
+  made        | "11"        | 6
+  expiry      | "17"        | 6
+  serial      | "21"
+  national_0  | "710"
+  national_1  | "711"
+  national_2  | "712"
+  national_3  | "713"
+  national_4  | "714"
+  national_5  | "715"
+}
+
+data Field { key: Key, value: Str }
+
+// What a barcode says of the batch that its pack was made in.
+pub data Batch { lot: Text? = none, expiry: Date? = none }
+pub data Pack { name: Code, batch: Batch = Batch {} }
+
+pub type Flaw = unknown_field | repeated(Key) | bad_value(Key) | not_a_pack | not_a_label
+
+pub fn Flaw.message(self, code: Code) -> Text {
+  reason = match self {
+    :unknown_field => "has an unknown field"
+    :repeated(key) => "has field {key.number} twice"
+    :bad_value(key) => "must have {key.describe_value()} in field {key.number}"
+    :not_a_pack => "must have fields 01 and 21, without 00, to be a pack's"
+    :not_a_label => "must have fields 01 and 21 without 00, or 00 without either"
+  }
+
+  "the barcode {code} {reason}"
+}
+
+table Key.describe_value(self) -> Str {
+  :container => "18 digits that end in the right check digit"
+  :product   => "14 digits that end in the right check digit"
+  :made      => "six digits"
+  :expiry    => "a real day, as YYMMDD,"
+  else       => "1 to 20 visible ASCII characters, without round brackets,"
+}
+
+const separator: u8 = 29
+
+fn split_bracketed(text: Str) -> List<Field> {
+  var fields = List<Field>(), rest = text
+  while not rest.is_empty() {
+    opened = rest.strip_prefix("(") else fail Flaw.unknown_field
+    (key, after_key) = split_key(opened)
+    closed = after_key.strip_prefix(")") else fail Flaw.unknown_field
+    end = closed.find_or_end('(')
+    fields.push(new_field(fields, key, closed[..end]))
+    rest = closed[end..]
+  }
+
+  fields
+}
+
+fn split_raw(text: Str) -> List<Field> {
+  var fields = List<Field>(), rest = text
+  while not rest.is_empty() {
+    if rest[0] == separator {
+      rest = rest[1..]
+      continue
+    }
+
+    (key, after_key) = split_key(rest)
+    end = key.digits else after_key.find_or_end(separator)
+    value = after_key.slice(0, end) else fail Flaw.bad_value(key)
+    fields.push(new_field(fields, key, value))
+    rest = after_key[end..]
+  }
+
+  fields
+}
+
+// No field's number begins with another's, so at most one fits.
+fn split_key(text: Str) -> (Key, Str) {
+  key = Key.all.first_where(key => text.starts_with(key.number)) else fail Flaw.unknown_field
+  (key, text[key.number.size..])
+}
+
+fn split(text: Str) -> List<Field> {
+  if text.starts_with("(") { return split_bracketed(text) }
+  split_raw(text.strip_prefix("]d2") else text.strip_prefix("]C1") else text)
+}
+
+fn has_right_check_digit(digits: [u8]) -> Bool {
+  var total = 0
+  for at, digit in digits {
+    total += (Int(digit) - '0') * if (digits.size - at) % 2 == 1 { 1 } else { 3 }
+  }
+
+  total % 10 == 0
+}
+
+fn parse_expiry(digits: [u8]) -> Date? {
+  number = try digits.parse_digits(10)
+  (year, month, day) = (2000 + number / 10_000, number / 100 % 100, number % 100)
+  if not (1 <= month <= 12) { return none }
+  Date.of(year, month, if day == 0 { time.days_in_month(year, month) } else { day })
+}
+
+fn Field.is_valid(self) -> Bool {
+  digits = @key.digits else return 1 <= @value.size <= 20
+    and @value.bytes.all(byte => byte is '!'..='~' and byte is not '(' | ')')
+
+  @value.size == digits and @value.bytes.all(byte => byte.is_digit()) and match @key {
+    :container | :product => has_right_check_digit(@value)
+    :expiry => parse_expiry(@value) is not none
+    else => true
+  }
+}
+
+fn new_field(earlier: [Field], key: Key, value: Str) -> Field {
+  from value
+
+  field = Field { key, value }
+  if not field.is_valid() { fail Flaw.bad_value(key) }
+  if earlier.any(other => other.key == key) { fail Flaw.repeated(key) }
+  field
+}
+
+fn value_of(fields: [Field], key: Key) -> Str? {
+  fields.first_where(field => field.key == key)?.value
+}
+
+fn pack_name(fields: [Field]) -> Code? {
+  if value_of(fields, :container) is not none { return none }
+  "(01){try value_of(fields, :product)}(21){try value_of(fields, :serial)}"
+}
+
+fn container_name(fields: [Field]) -> Code? {
+  if fields.any(field => field.key is :product | :serial) { return none }
+  "(00){try value_of(fields, :container)}"
+}
+
+pub fn parse_pack(text: Str) -> Pack {
+  fields = split(text)
+  name = pack_name(fields) else fail Flaw.not_a_pack
+  expiry = if value_of(fields, :expiry) is some(digits) { parse_expiry(digits) } else { none }
+  Pack { name, batch: Batch { lot: value_of(fields, :lot), expiry } }
+}
+
+// Returns the label's name. Its lot and date are checked, and then ignored.
+pub fn parse_label(text: Str) -> Code {
+  fields = split(text)
+  pack_name(fields) else container_name(fields) else fail Flaw.not_a_label
+}
