@@ -26,16 +26,14 @@ pub data Pack { name: Code, batch: Batch = Batch {} }
 
 pub type Flaw = unknown_field | repeated(Key) | bad_value(Key) | not_a_pack | not_a_label
 
-pub fn Flaw.message(self, code: Code) -> Text {
-  reason = match self {
+pub fn Flaw.message(self) -> Text {
+  match self {
     :unknown_field => "has an unknown field"
     :repeated(key) => "has field {key.number} twice"
     :bad_value(key) => "must have {key.describe_value()} in field {key.number}"
     :not_a_pack => "must have fields 01 and 21, without 00, to be a pack's"
     :not_a_label => "must have fields 01 and 21 without 00, or 00 without either"
   }
-
-  "the barcode {code} {reason}"
 }
 
 table Key.describe_value(self) -> Str {

@@ -5,6 +5,7 @@ import json
 import system
 import ./codes
 import ./manifests { Manifest }
+import ./notations { Notation }
 import ./reports
 import ./rules
 import ./scans { Scan }
@@ -16,6 +17,7 @@ data Options {
   manifest: cli.File,     // the supplier's pallets, cases and packs, as JSON
   scan_files: ScanFiles,  // CSV with the columns scan, code and found_in
   as_json: Bool,          // print the report as JSON
+  gs1: Bool,              // read every code as a GS1 barcode
 }
 
 Options is cli.Cli {
@@ -26,12 +28,13 @@ type ScanFiles = List<cli.File> where it.size > 0
 
 data InvalidFile { name: Text, reason: Text }
 
-fn read_manifest(file: cli.File) -> Manifest {
+fn read_manifest(file: cli.File, notation: Notation) -> Manifest {
+  claim if succeeds { result.notation == notation }
   claim if succeeds {
     any io.read(path, _) returned source { path == file.path() and result.is_read_from(source) }
   }
 
-  manifests.parse(io.read(file.path())) catch e {
+  manifests.parse(io.read(file.path()), notation) catch e {
     reason = match e {
       io.Error(cause) => "{cause.reason}"
       json.Error(cause) => "{cause}"
@@ -45,7 +48,7 @@ fn read_manifest(file: cli.File) -> Manifest {
 fn read_scans(file: cli.File, manifest: Manifest) -> List<Scan> {
   claim if succeeds {
     any io.read_text(path, _) returned text {
-      path == file.path() and scans.are_read_from(result, text)
+      path == file.path() and scans.are_read_from(result, text, manifest.notation)
     }
   }
 
@@ -76,8 +79,8 @@ fn read_all_scans(files: [cli.File], manifest: Manifest) -> List<Scan> {
     }
   }
 
-  claim before read_scans(opened, _) {
-    any file in files { identical(opened, file) }
+  claim before read_scans(opened, declared) {
+    identical(declared, manifest) and any file in files { identical(opened, file) }
   }
 
   var all = List<Scan>()
@@ -89,7 +92,7 @@ fn read_all_scans(files: [cli.File], manifest: Manifest) -> List<Scan> {
 fn run(options: Options) -> Bool {
   // The report is built from the manifest that was named, and from the rows of all the scan files.
   claim before reports.build(declared, _) {
-    any read_manifest(file) returned found {
+    any read_manifest(file, _) returned found {
       identical(file, options.manifest) and identical(found, declared)
     }
   }
@@ -99,6 +102,10 @@ fn run(options: Options) -> Bool {
       identical(files, options.scan_files) and found == scanned
     }
   }
+
+  // Every file is read as barcodes with --gs1, and none is without it.
+  claim before reports.build(declared, _) { (declared.notation == :gs1) == options.gs1 }
+  claim before read_all_scans(_, declared) { (declared.notation == :gs1) == options.gs1 }
 
   claim before reports.build(declared, scanned) {
     every scan in scanned { scan.fits(declared) }
@@ -114,7 +121,7 @@ fn run(options: Options) -> Bool {
 
   claim if succeeds { io.write_stdout returned _ }
 
-  manifest = read_manifest(options.manifest)
+  manifest = read_manifest(options.manifest, if options.gs1 { :gs1 } else { :plain })
   report = reports.build(manifest, read_all_scans(options.scan_files, manifest))
   output = if options.as_json {
     "{json.encode(report)}\n"

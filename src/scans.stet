@@ -2,8 +2,10 @@
 import csv
 import system
 import unicode
+import ./barcodes { Pack }
 import ./codes { Code }
 import ./manifests { Kind, Manifest }
+import ./notations { BadBarcode, Notation }
 
 pub type Scan =
   | sealed(label: Code)                  // a case or a pallet was intact
@@ -16,6 +18,7 @@ pub type Problem =
   | missing_column(name: Text)
   | unknown_scan(word: Text)
   | blank_code
+  | bad_barcode(BadBarcode)
   | not_a_pack(code: Code, kind: Kind)
   | not_a_container(code: Code)
   | container_has_place
@@ -26,6 +29,7 @@ pub fn Problem.message(self) -> Text {
     :missing_column(name) => "the header has no column named {name}"
     :unknown_scan(word) => "the scan must be sealed, opened or pack, not \"{word}\""
     :blank_code => "the code is blank"
+    :bad_barcode(cause) => cause.message()
     :not_a_pack(code, kind) => "the manifest declares {code} as a {kind.name}, not a pack"
     :not_a_container(code) => "the manifest declares {code} as a pack, not a case or a pallet"
     :container_has_place => "only a pack can have a found_in"
@@ -34,25 +38,52 @@ pub fn Problem.message(self) -> Text {
 }
 
 // A pack's serial number that passed for a label would hide a stray pack.
-fn check_label(manifest: Manifest, label: Code) {
+fn read_label(manifest: Manifest, take code: Code) -> Code {
+  label = manifest.notation.read_label(code) catch cause { fail Problem.bad_barcode(cause) }
   if manifest.kind_of(label) == :pack { fail Problem.not_a_container(label) }
+  label
+}
+
+fn read_pack(manifest: Manifest, take code: Code) -> Pack {
+  pack = manifest.notation.read_pack(code) catch cause { fail Problem.bad_barcode(cause) }
+  if manifest.kind_of(pack.name) is some(kind) and kind != :pack {
+    fail Problem.not_a_pack(pack.name, kind)
+  }
+
+  pack
 }
 
 spec fn is_word(cell: [u8], word: Str) -> Bool { cell.trim().lower_ascii() == word }
 
-// None stands for a blank cell.
-spec fn holds_code(cell: [u8], code: Code?) -> Bool {
-  any written: Text { written.bytes == cell and codes.parse(written) == code }
+spec fn is_blank(cell: [u8]) -> Bool {
+  any written: Text { written.bytes == cell and codes.parse(written) is none }
 }
 
-spec fn Scan.is_written_as(self, word: [u8], code: [u8], place: [u8]) -> Bool {
+spec fn holds_label(cell: [u8], label: Code, notation: Notation) -> Bool {
+  any written: Text {
+    written.bytes == cell and notation.label_in(written) == label
+  }
+}
+
+spec fn holds_pack(cell: [u8], serial: Code, notation: Notation) -> Bool {
+  any written: Text {
+    written.bytes == cell and notation.pack_in(written)?.name == serial
+  }
+}
+
+spec fn Scan.is_written_as(self, word: [u8], code: [u8], place: [u8], notation: Notation) -> Bool {
   match self {
     :sealed(label) =>
-      is_word(word, "sealed") and holds_code(code, label) and holds_code(place, none)
+      is_word(word, "sealed") and holds_label(code, label, notation) and is_blank(place)
     :opened(label) =>
-      is_word(word, "opened") and holds_code(code, label) and holds_code(place, none)
-    :pack(serial, found_in) =>
-      is_word(word, "pack") and holds_code(code, serial) and holds_code(place, found_in)
+      is_word(word, "opened") and holds_label(code, label, notation) and is_blank(place)
+    :pack(serial, found_in) => is_word(word, "pack")
+      and holds_pack(code, serial, notation)
+      and if found_in is some(label) {
+        holds_label(place, label, notation)
+      } else {
+        is_blank(place)
+      }
   }
 }
 
@@ -67,32 +98,25 @@ pub spec fn Scan.fits(self, manifest: Manifest) -> Bool {
 }
 
 fn parse_row(manifest: Manifest, word: Str, written_code: Str, written_place: Str) -> Scan {
-  claim if succeeds { result.is_written_as(word, written_code, written_place) }
+  claim if succeeds {
+    result.is_written_as(word, written_code, written_place, manifest.notation)
+  }
+
   claim if succeeds { result.fits(manifest) }
 
   code = codes.parse(written_code) else fail Problem.blank_code
-  found_in = codes.parse(written_place)
+  place = codes.parse(written_place)
   scan: Scan = match word.trim().lower_ascii() {
-    "sealed" => :sealed(code)
-    "opened" => :opened(code)
-    "pack" => :pack(code, found_in)
+    "sealed" => :sealed(read_label(manifest, code))
+    "opened" => :opened(read_label(manifest, code))
+    "pack" => {
+      Pack { name, .. } = take read_pack(manifest, code)
+      return :pack(name, if take place is some(label) { read_label(manifest, label) } else { none })
+    }
     else => fail Problem.unknown_scan(word)
   }
 
-  match scan {
-    :sealed(_) | :opened(_) => {
-      check_label(manifest, code)
-      if found_in is not none { fail Problem.container_has_place }
-    }
-    :pack(_, _) => {
-      if manifest.kind_of(code) is some(kind) and kind != :pack {
-        fail Problem.not_a_pack(code, kind)
-      }
-
-      if found_in is some(label) { check_label(manifest, label) }
-    }
-  }
-
+  if place is not none { fail Problem.container_has_place }
   scan
 }
 
@@ -129,7 +153,7 @@ fn split_cells(written: Str, line: Size) -> List<Text> {
 }
 
 spec fn is_empty_row(line: [u8]) -> Bool {
-  line == "" or every cell in csv.cells_of(line, ',') { holds_code(cell, none) }
+  line == "" or every cell in csv.cells_of(line, ',') { is_blank(cell) }
 }
 
 // The cells of each line that isn't empty.
@@ -139,7 +163,7 @@ spec fn rows_of(lines: [Str]) -> [List<List<u8>>] {
 
 // Each line below the header is empty or is one scan, in the file's order, with a cell for each
 // column.
-pub spec fn are_read_from(scans: [Scan], text: Str) -> Bool {
+pub spec fn are_read_from(scans: [Scan], text: Str, notation: Notation) -> Bool {
   rows = rows_of(text.lines())
   (every line in text.lines() { line == "" or is_one_row(line) })
     and rows.size == scans.size + 1
@@ -149,7 +173,7 @@ pub spec fn are_read_from(scans: [Scan], text: Str) -> Bool {
           is_word(rows[0][scan_at], "scan")
             and is_word(rows[0][code_at], "code")
             and is_word(rows[0][place_at], "found_in")
-            and are_written_in(scans, rows[1..], rows[0].size, scan_at, code_at, place_at)
+            and are_written_in(scans, rows[1..], rows[0].size, scan_at, code_at, place_at, notation)
         }
       }
     }
@@ -162,19 +186,20 @@ spec fn are_written_in(
   scan_at: Int,
   code_at: Int,
   place_at: Int,
+  notation: Notation,
 ) -> Bool {
   scans.size <= rows.size and every at, scan in scans {
     rows[at].size == columns
       and rows[at].get(scan_at) is some(word)
       and rows[at].get(code_at) is some(code)
       and rows[at].get(place_at) is some(place)
-      and scan.is_written_as(word, code, place)
+      and scan.is_written_as(word, code, place, notation)
   }
 }
 
 // One bad row refuses the whole file, since it might be the scan that withdraws a case's trust.
 pub fn parse(text: Str, manifest: Manifest) -> List<Scan> {
-  claim if succeeds { are_read_from(result, text) }
+  claim if succeeds { are_read_from(result, text, manifest.notation) }
   claim if succeeds {
     every scan in result { scan.fits(manifest) }
   }
@@ -204,6 +229,7 @@ pub fn parse(text: Str, manifest: Manifest) -> List<Scan> {
       scan_at,
       code_at,
       place_at,
+      manifest.notation,
     )
 
     if lines[at] == "" { continue }
