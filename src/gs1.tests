@@ -10,7 +10,10 @@ const five_packs = `{"pallets": [{"label": "(00)350123450000000016", "cases": [`
   + `"cases": [{"label": "(01)15012345678907(21)K1(10)L7(17)200100", "packs": [`
   + `"(01)05012345678900(21)A5"]}]}`
 
-const all_sealed = ["sealed,]C100350123450000000016,", "sealed,]C1011501234567890710L9\u{1d}21K1,"]
+const all_sealed: List<Str> = [
+  "sealed,]C100350123450000000016,",
+  "sealed,]C1011501234567890710L9\u{1d}21K1,",
+]
 
 fn run(options: Str, listing: Str, rows: [Str]) -> CommandResult {
   write_file("m.json", listing)
@@ -119,4 +122,53 @@ test "without --gs1, a barcode is a code like any other" with scenarios {
   ].join("")
   rows = ["sealed,A,", "pack,(01)05012345678900(21)A1(10)L8,"]
   expect_result("--json", listing, rows, CommandResult { exit_code: 1, stdout })
+}
+
+test "a mismatch holds the delivery" with scenarios {
+  rows = [
+    "sealed,]C100350123450000000016,",
+    "pack,01050123456789001727073110L8\u{1d}21A1,00050123450000000015",
+    "pack,010501234567890021A2,00050123450000000015",
+    "pack,01050123456789001728013121A5,011501234567890721K1",
+    "pack,01050123456789001727120021A5,011501234567890721K1",
+  ]
+
+  stdout = """
+    Packs: 3 confirmed, 2 inferred, 0 missing, 0 unexpected
+
+    Mismatches (2)
+      (01)05012345678900(21)A1  lot L7, L8  expires 2027-07-31
+      (01)05012345678900(21)A5  no lot      expires 2027-12-31, 2028-01-31
+
+    Trusted cases (1)
+      (00)050123450000000022  on (00)350123450000000016  0 missing  on a sealed pallet
+
+    Confirmed packs (3)
+      (01)05012345678900(21)A1  declared in (00)050123450000000015
+      (01)05012345678900(21)A2  declared in (00)050123450000000015
+      (01)05012345678900(21)A5  declared in (01)15012345678907(21)K1
+
+    Inferred packs (2)
+      (01)04006381333931(21)A1  declared in (00)050123450000000022
+      (01)04006381333931(21)a1  declared in (00)050123450000000022
+
+    """
+  expect_result("--gs1", five_packs, rows, CommandResult { exit_code: 1, stdout })
+}
+
+test "an undeclared pack can be a mismatch, but a label can't" with scenarios {
+  rows = all_sealed + [
+    "pack,(01)05012345678900(21)B(10)l\\,(01)15012345678907(21)K1(10)L1(17)300101",
+    "pack,(01)05012345678900(21)B(10)L\\,(01)15012345678907(21)K1(10)L2(17)300202",
+    "sealed,(01)05012345678900(21)B(10)L3(17)300303,",
+  ]
+
+  scenarios.run(main.main, autostart: false, () => {
+    expect run("--gs1", five_packs, rows).stdout.contains(
+      "\nMismatches (1)\n  (01)05012345678900(21)B  lot L\\u\{5c}, l\\u\{5c}  no date\n\n"
+    )
+    expect run("--gs1 --json", five_packs, rows).stdout.contains(
+      `"mismatches":[{"serial":"(01)05012345678900(21)B","lots":["L\\","l\\"],"dates":[]}],`
+    )
+  })
 }

@@ -1,7 +1,7 @@
 // The supplier's account of a delivery: which packs are in each case, and which cases on each
 // pallet.
 import json { Json }
-import ./barcodes { Pack }
+import ./barcodes { Batch, Pack }
 import ./codes { Code }
 import ./notations { BadBarcode, Notation }
 
@@ -10,12 +10,14 @@ pub data Case { pallet: Code? }
 
 // Each collection is in the supplier's order.
 pub type Manifest {
-  pub readonly notation: Notation,                // the scans have to be read in this one too
-  pub readonly case_of: Map<Code, Code> = Map(),  // by the pack's serial number
+  pub readonly notation: Notation,                  // the scans have to be read in this one too
+  pub readonly case_of: Map<Code, Code> = Map(),    // by the pack's serial number
+  pub readonly batch_of: Map<Code, Batch> = Map(),  // only the packs that have a lot or a date
   pub readonly cases: Map<Code, Case> = Map(),
   pub readonly pallets: Set<Code> = Set(),
 }
   claim every _, label in @case_of { @cases.has(label) }
+  claim every serial, _ in @batch_of { @case_of.has(serial) }
 
   // A code stands for one thing.
   claim every serial, _ in @case_of { not @cases.has(serial) and not @pallets.has(serial) }
@@ -55,10 +57,12 @@ spec fn labels_of(cases: [ListedCase], notation: Notation) -> [Text] {
 }
 
 spec fn Manifest.has_pack(self, written: Str, label: Code) -> Bool {
-  @notation.pack_in(written) is some(pack) and @case_of.get(pack.name) == label
+  @notation.pack_in(written) is some(pack)
+    and @case_of.get(pack.name) == label
+    and (@batch_of.get(pack.name) else Batch {}) == pack.batch
 }
 
-// The case is on that pallet, and each of its packs is in it.
+// The case is on that pallet, and each of its packs is in it, with its own lot and date.
 spec fn Manifest.has_case(self, listed: ListedCase, pallet: Code?) -> Bool {
   @notation.label_in(listed.label) is some(label)
     and @cases.get(label) == Case { pallet }
@@ -85,7 +89,9 @@ spec fn Manifest.is_copy_of(self, pallets: [ListedPallet], loose: [ListedCase]) 
 
 spec fn Manifest.keeps(self, before: Manifest) -> Bool {
   @notation == before.notation
-    and (every serial, label in before.case_of { @case_of.get(serial) == label })
+    and (every serial, label in before.case_of {
+      @case_of.get(serial) == label and @batch_of.get(serial) == before.batch_of.get(serial)
+    })
     and (every label, case in before.cases { @cases.get(label) == case })
 }
 
@@ -147,7 +153,8 @@ fn Manifest.add_case(edit self, listed: ListedCase, pallet: Code?) {
       == (old @case_of).keys() + listed.packs[..at].map(written => serial_in(written, @notation))
     invariant every done in listed.packs[..at] { @has_pack(done, label) }
 
-    Pack { name, .. } = take @new_pack(written, inside)
+    Pack { name, batch } = take @new_pack(written, inside)
+    if batch != (Batch {}) { @batch_of[name] = batch }
     @case_of[name] = label
   }
 }

@@ -2,6 +2,7 @@
 part reports_proofs
 
 import json { Json }
+import ./batches { Mismatch }
 import ./codes { Code }
 import ./manifests { Manifest }
 import ./rules
@@ -20,6 +21,7 @@ pub data Report {
   cases_to_open: List<Code>,
   cases_to_find: List<Code>,  // nothing speaks against these, so their own labels would settle them
   undeclared_labels: List<Code>,
+  mismatches: List<Mismatch>?,  // none unless the codes are barcodes
   possible_copies: List<PossibleCopy>,
   surprises: List<Surprise>,
   cases: Map<Code, CaseSummary>,
@@ -32,10 +34,11 @@ pub data Report {
 // Other programs read these names, and those of the standings, through --json.
 pub Report is Json
 
-// Only a possible copy needs more work once every pack and label has been accounted for. Other
-// surprises don't.
+// Once every pack and label has been accounted for, a surprise needs no more work, unless it's a
+// possible copy.
 pub fn Report.is_settled(self) -> Bool {
   @possible_copies.is_empty()
+    and (@mismatches?.is_empty() else true)
     and [@missing, @unexpected, @cases_to_open, @cases_to_find, @undeclared_labels].all(
       list => list.is_empty()
     )
@@ -155,7 +158,7 @@ fn cases_to_open(cases: Map<Code, CaseSummary>, undeclared: [Code]) -> List<Code
 
 // A scan found the pack there, and the manifest has it somewhere else or nowhere.
 spec fn Surprise.is_due(self, manifest: Manifest, scans: [Scan]) -> Bool {
-  scans.has(:pack(@serial, @found_in))
+  rules.was_found(scans, @serial, @found_in)
     and @declared_in == manifest.case_of.get(@serial)
     and (@declared_in is none or @declared_in != @found_in)
 }
@@ -183,7 +186,7 @@ fn find_surprises(manifest: Manifest, scans: [Scan]) -> List<Surprise> {
       surprises.has(surprise) == surprise.is_due(manifest, scans[..at])
     }
 
-    :pack(serial, found_in) = scan else continue
+    :pack(serial, found_in, _) = scan else continue
     declared_in = manifest.case_of.get(serial)
     if declared_in is none or trust.strayed_from(manifest, serial, found_in) is not none {
       surprises.push(Surprise { serial, declared_in, found_in })
@@ -204,7 +207,7 @@ fn find_surprises(manifest: Manifest, scans: [Scan]) -> List<Surprise> {
 
 // Each surprise was really scanned, and each possible copy has one.
 spec fn show_each_copy(surprises: [Surprise], scans: [Scan]) -> Bool {
-  (every surprise in surprises { scans.has(:pack(surprise.serial, surprise.found_in)) })
+  (every surprise in surprises { rules.was_found(scans, surprise.serial, surprise.found_in) })
     and every serial: Code {
       if rules.is_possible_copy(scans, serial) {
         surprises.any(surprise => surprise.serial == serial)
@@ -220,19 +223,19 @@ fn serials_in_two_places(scans: [Scan], surprises: [Surprise]) -> Set<Code> {
   one_place = Map.of(surprises, surprise => (surprise.serial[..], surprise.found_in))
   prove every surprise in surprises { one_place.has(surprise.serial) }
   prove every serial: Code {
-    if one_place.get(serial) is some(place) { scans.has(:pack(serial, place)) }
+    if one_place.get(serial) is some(place) { rules.was_found(scans, serial, place) }
   }
 
   var serials = Set<Code>()
   for at, scan in scans {
     invariant every serial in serials { rules.is_possible_copy(scans, serial) }
     invariant every done in scans[..at] {
-      if done is :pack(serial, found_in) and one_place.get(serial) is some(place) {
+      if done is :pack(serial, found_in, _) and one_place.get(serial) is some(place) {
         place == found_in or serials.has(serial)
       }
     }
 
-    :pack(serial, found_in) = scan else continue
+    :pack(serial, found_in, _) = scan else continue
     if one_place.get(serial) is some(place) and place != found_in { serials.add(serial) }
   }
 
@@ -250,8 +253,10 @@ fn Places.to_copy(self, serial: Code) -> PossibleCopy {
 
 // It has each place where its serial number was scanned, and no other.
 spec fn PossibleCopy.has_its_places(self, scans: [Scan]) -> Bool {
-  @loose == scans.has(:pack(@serial, none))
-    and (every label: Code { @found_in.has(label) == scans.has(:pack(@serial, label)) })
+  @loose == rules.was_found(scans, @serial, none)
+    and (every label: Code {
+      @found_in.has(label) == rules.was_found(scans, @serial, label)
+    })
     and is_ascending(@found_in)
 }
 
@@ -275,12 +280,12 @@ fn find_possible_copies(scans: [Scan], surprises: [Surprise]) -> List<PossibleCo
     }
 
     invariant every serial, found in places {
-      found.loose == scans[..at].has(:pack(serial, none)) and every label: Code {
-        found.labels.has(label) == scans[..at].has(:pack(serial, label))
+      found.loose == rules.was_found(scans[..at], serial, none) and every label: Code {
+        found.labels.has(label) == rules.was_found(scans[..at], serial, label)
       }
     }
 
-    :pack(serial, found_in) = scan else continue
+    :pack(serial, found_in, _) = scan else continue
     if not serials.has(serial) { continue }
     edit found = places.get_or_insert(serial, Places {})
     if found_in is some(label) { found.labels.add(label) } else { found.loose = true }
@@ -364,6 +369,7 @@ pub fn build(manifest: Manifest, scans: [Scan]) -> Report {
   cases = summarize_cases(manifest, verdict)
   declared = manifest.case_of.keys()
   surprises = find_surprises(manifest, scans)
+  given = if manifest.notation == :gs1 { batches.gather(manifest, scans) } else { none }
 
   // Without this, the order of the packs needs a long search.
   prove every status: Status {
@@ -384,6 +390,7 @@ pub fn build(manifest: Manifest, scans: [Scan]) -> Report {
       standing => standing is :not_seen | :on_doubtful_pallet,
     ),
     undeclared_labels: ascending(verdict.undeclared_unopened + verdict.undeclared_opened),
+    mismatches: given.map(packs => batches.find_mismatches(packs)),
     possible_copies: find_possible_copies(scans, surprises),
     surprises,
     cases,
@@ -434,7 +441,7 @@ pub proof fn settling_vouches_for_each_unseen_pack(
   claim if build(manifest, scans) returns report and report.is_settled() {
     not scans.has(:opened(label))
       and (every scan in scans {
-        if scan is :pack(serial, found_in) {
+        if scan is :pack(serial, found_in, _) {
           found_in != label and manifest.case_of.get(serial) != label
         }
       })
@@ -446,7 +453,7 @@ pub proof fn settling_vouches_for_each_unseen_pack(
 
 // The harm: the pharmacy is told that it's done, while it holds a pack that no supplier declared.
 pub proof fn an_undeclared_pack_never_settles(manifest: Manifest, scans: [Scan], scan: Scan) {
-  require scans.has(scan), scan is :pack(serial, _) and not manifest.case_of.has(serial)
+  require scans.has(scan), scan is :pack(serial, _, _) and not manifest.case_of.has(serial)
   claim if build(manifest, scans) returns report { not report.is_settled() }
 }
 
@@ -458,7 +465,7 @@ pub proof fn a_pack_in_two_places_never_settles(
   here: Code?,
   there: Code?,
 ) {
-  require scans.has(:pack(serial, here)), scans.has(:pack(serial, there)), here != there
+  require rules.was_found(scans, serial, here), rules.was_found(scans, serial, there), here != there
   claim if build(manifest, scans) returns report { not report.is_settled() }
 }
 

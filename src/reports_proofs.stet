@@ -87,7 +87,7 @@ proof fn each_copy_is_a_surprise(surprises: [Surprise], manifest: Manifest, scan
   prove every serial: Code {
     every found_in: Code? {
       declared_in = manifest.case_of.get(serial)
-      if scans.has(:pack(serial, found_in)) and found_in != declared_in {
+      if rules.was_found(scans, serial, found_in) and found_in != declared_in {
         surprises.has(Surprise { serial, declared_in, found_in })
       }
     }

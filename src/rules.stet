@@ -1,11 +1,16 @@
 // The words that the claims use, each defined straight from the manifest and the list of scans.
 // None of this runs, and it shares nothing with the code that it judges.
+import time { Date }
 import ./codes { Code }
 import ./manifests { Manifest }
 import ./scans { Scan }
 
 pub spec fn was_scanned(scans: [Scan], serial: Code) -> Bool {
-  scans.any(scan => scan is :pack(scanned, _) and scanned == serial)
+  scans.any(scan => scan is :pack(scanned, _, _) and scanned == serial)
+}
+
+pub spec fn was_found(scans: [Scan], serial: Code, place: Code?) -> Bool {
+  scans.any(scan => scan is :pack(scanned, found_in, _) and scanned == serial and found_in == place)
 }
 
 pub spec fn was_seen_sealed(scans: [Scan], label: Code) -> Bool {
@@ -17,7 +22,7 @@ pub spec fn opens(scan: Scan, label: Code) -> Bool {
   match scan {
     :sealed(_) => false
     :opened(scanned) => scanned == label
-    :pack(_, found_in) => found_in == label
+    :pack(_, found_in, _) => found_in == label
   }
 }
 
@@ -29,7 +34,7 @@ pub spec fn is_on(manifest: Manifest, label: Code, pallet: Code) -> Bool {
 
 // The scan found a pack outside its declared case, and `label` is that case or its pallet.
 pub spec fn contradicts(manifest: Manifest, scan: Scan, label: Code) -> Bool {
-  scan is :pack(serial, found_in)
+  scan is :pack(serial, found_in, _)
     and manifest.case_of.get(serial) is some(home)
     and found_in != home
     and (home == label or is_on(manifest, home, label))
@@ -78,13 +83,45 @@ pub spec fn is_undeclared_label(manifest: Manifest, scans: [Scan], label: Code) 
 pub spec fn is_possible_copy(scans: [Scan], serial: Code) -> Bool {
   any here: Code? {
     any there: Code? {
-      here != there and scans.has(:pack(serial, here)) and scans.has(:pack(serial, there))
+      here != there and was_found(scans, serial, here) and was_found(scans, serial, there)
     }
   }
 }
 
-// Every declared pack and case is accounted for, nothing else has turned up, and no pack has turned
-// up in two places.
+// The manifest or one of the pack's scans gives it this lot.
+pub spec fn has_lot(manifest: Manifest, scans: [Scan], serial: Code, lot: Text) -> Bool {
+  (manifest.batch_of.get(serial) is some(declared) and declared.lot == lot)
+    or scans.any(
+      scan => scan is :pack(scanned, _, batch) and scanned == serial and batch.lot == lot
+    )
+}
+
+pub spec fn has_date(manifest: Manifest, scans: [Scan], serial: Code, date: Date) -> Bool {
+  (manifest.batch_of.get(serial) is some(declared) and declared.expiry == date)
+    or scans.any(
+      scan => scan is :pack(scanned, _, batch) and scanned == serial and batch.expiry == date
+    )
+}
+
+pub spec fn is_mismatch(manifest: Manifest, scans: [Scan], serial: Code) -> Bool {
+  (any one: Text {
+    any other: Text {
+      one != other
+        and has_lot(manifest, scans, serial, one)
+        and has_lot(manifest, scans, serial, other)
+    }
+  })
+    or any one: Date {
+      any other: Date {
+        one != other
+          and has_date(manifest, scans, serial, one)
+          and has_date(manifest, scans, serial, other)
+      }
+    }
+}
+
+// Every declared pack and case is accounted for, nothing else has turned up, no pack has turned up
+// in two places, and no barcode's lot or date is in question.
 pub spec fn is_settled(manifest: Manifest, scans: [Scan]) -> Bool {
   (every serial, label in manifest.case_of {
     was_scanned(scans, serial) or is_trusted(manifest, scans, label)
@@ -97,6 +134,8 @@ pub spec fn is_settled(manifest: Manifest, scans: [Scan]) -> Bool {
     })
     and (every label: Code { not is_undeclared_label(manifest, scans, label) })
     and (every serial: Code { not is_possible_copy(scans, serial) })
+    and (manifest.notation == :plain
+      or every serial: Code { not is_mismatch(manifest, scans, serial) })
 }
 
 pub proof fn only_the_set_of_scans_counts(manifest: Manifest, scans: [Scan], others: [Scan]) {

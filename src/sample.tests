@@ -1,5 +1,8 @@
 // A small delivery for tests. Each pack is named for its case.
+import ./barcodes { Batch }
+import ./codes { Code }
 import ./manifests { Manifest }
+import ./scans { Scan }
 
 pub const listing = """
   \{
@@ -15,3 +18,6 @@ pub const listing = """
   """
 
 pub fn manifest() -> Manifest { manifests.parse(listing) }
+
+// A scan of a pack that gives no lot or date.
+pub fn pack(serial: Code, found_in: Code?) -> Scan { :pack(serial, found_in, Batch {}) }

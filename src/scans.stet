@@ -2,15 +2,15 @@
 import csv
 import system
 import unicode
-import ./barcodes { Pack }
+import ./barcodes { Batch, Pack }
 import ./codes { Code }
 import ./manifests { Kind, Manifest }
 import ./notations { BadBarcode, Notation }
 
 pub type Scan =
-  | sealed(label: Code)                  // a case or a pallet was intact
-  | opened(label: Code)                  // it was opened, or its seal was broken
-  | pack(serial: Code, found_in: Code?)  // a loose pack was found in nothing
+  | sealed(label: Code)                                // a case or a pallet was intact
+  | opened(label: Code)                                // it was opened, or its seal was broken
+  | pack(serial: Code, found_in: Code?, batch: Batch)  // a loose pack was found in nothing
 
 pub data InvalidRow { line: Int, problem: Problem }
 
@@ -65,10 +65,8 @@ spec fn holds_label(cell: [u8], label: Code, notation: Notation) -> Bool {
   }
 }
 
-spec fn holds_pack(cell: [u8], serial: Code, notation: Notation) -> Bool {
-  any written: Text {
-    written.bytes == cell and notation.pack_in(written)?.name == serial
-  }
+spec fn holds_pack(cell: [u8], pack: Pack, notation: Notation) -> Bool {
+  any written: Text { written.bytes == cell and notation.pack_in(written) == pack }
 }
 
 spec fn Scan.is_written_as(self, word: [u8], code: [u8], place: [u8], notation: Notation) -> Bool {
@@ -77,8 +75,8 @@ spec fn Scan.is_written_as(self, word: [u8], code: [u8], place: [u8], notation: 
       is_word(word, "sealed") and holds_label(code, label, notation) and is_blank(place)
     :opened(label) =>
       is_word(word, "opened") and holds_label(code, label, notation) and is_blank(place)
-    :pack(serial, found_in) => is_word(word, "pack")
-      and holds_pack(code, serial, notation)
+    :pack(name, found_in, batch) => is_word(word, "pack")
+      and holds_pack(code, Pack { name, batch }, notation)
       and if found_in is some(label) {
         holds_label(place, label, notation)
       } else {
@@ -91,7 +89,7 @@ spec fn Scan.is_written_as(self, word: [u8], code: [u8], place: [u8], notation: 
 pub spec fn Scan.fits(self, manifest: Manifest) -> Bool {
   match self {
     :sealed(label) | :opened(label) => not manifest.case_of.has(label)
-    :pack(serial, found_in) => not manifest.cases.has(serial)
+    :pack(serial, found_in, _) => not manifest.cases.has(serial)
       and not manifest.pallets.has(serial)
       and not (found_in is some(label) and manifest.case_of.has(label))
   }
@@ -110,8 +108,9 @@ fn parse_row(manifest: Manifest, word: Str, written_code: Str, written_place: St
     "sealed" => :sealed(read_label(manifest, code))
     "opened" => :opened(read_label(manifest, code))
     "pack" => {
-      Pack { name, .. } = take read_pack(manifest, code)
-      return :pack(name, if take place is some(label) { read_label(manifest, label) } else { none })
+      Pack { name, batch } = take read_pack(manifest, code)
+      found_in = if take place is some(label) { read_label(manifest, label) } else { none }
+      return :pack(name, found_in, batch)
     }
     else => fail Problem.unknown_scan(word)
   }

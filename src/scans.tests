@@ -1,4 +1,5 @@
 import ./manifests
+import ./sample { pack }
 
 const header = "scan,code,found_in\n"
 const line_break = "a cell has a line break, or a quote isn't closed"
@@ -9,20 +10,14 @@ fn read_scans(text: Str) -> List<Scan> {
 }
 
 test "reads each kind of scan, of declared and undeclared codes" {
-  expect read_scans(header + "sealed,P,\nopened,A,\nsealed,Z,\npack,1,A\npack,2,\npack,9,Z") == [
-    :sealed("P"),
-    :opened("A"),
-    :sealed("Z"),
-    :pack("1", "A"),
-    :pack("2", none),
-    :pack("9", "Z"),
-  ]
+  expect read_scans(header + "sealed,P,\nopened,A,\nsealed,Z,\npack,1,A\npack,2,\npack,9,Z")
+    == [:sealed("P"), :opened("A"), :sealed("Z"), pack("1", "A"), pack("2", none), pack("9", "Z")]
   expect read_scans(header) == []
 }
 
 test "reads a spreadsheet's export, with padding and columns of its own" {
   text = "\u{feff}Time, Code ,Found_In,Scan\r\n9:00,\" 1\", A ,Pack\r\n\r\n9:01,\"x,y\", , pack\r\n"
-  expect read_scans(text) == [:pack("1", "A"), :pack("x,y", none)]
+  expect read_scans(text) == [pack("1", "A"), pack("x,y", none)]
 }
 
 fn refusal(text: Str) -> Text {
@@ -88,8 +83,8 @@ fn Entry.scan(self) -> Scan {
   match self {
     :sealed(label) => :sealed(label)
     :opened(label) => :opened(label)
-    :pack(serial, some(label)) => :pack(serial, label)
-    :pack(serial, none) => :pack(serial, none)
+    :pack(serial, some(label)) => pack(serial, label)
+    :pack(serial, none) => pack(serial, none)
   }
 }
 
@@ -246,7 +241,7 @@ test "refuses a misplaced quote, or a byte-order mark below the first line" {
 
 test "other columns are ignored, even if two have the same name" {
   text = "Time,scan,code,found_in,{each("Time", "time")}\n9:00,pack,1,A,9:05\n"
-  expect read_scans(text) == [:pack("1", "A")]
+  expect read_scans(text) == [pack("1", "A")]
 }
 
 type Heading = Text where it is "" | " " | "note" | "Note" | "time" | "pack" | "codes" | "Code"
@@ -263,6 +258,6 @@ test "only a column that's read has to be named once" (others: List<(u8, Heading
   if headings.has("Code") {
     expect read_scans(text) fails csv.ParseError { line: 1, kind: :duplicate_column }
   } else {
-    expect read_scans(text) == [:pack("1", "A")]
+    expect read_scans(text) == [pack("1", "A")]
   }
 }

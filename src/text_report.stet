@@ -1,5 +1,6 @@
 // Lays a report out for people. What to do next comes first, and the long lists last.
 import unicode
+import ./batches { Mismatch }
 import ./codes { Code }
 import ./manifests { Manifest }
 import ./reports { PossibleCopy, Report, Surprise }
@@ -18,6 +19,12 @@ fn case_row(report: Report, label: Code) -> List<Text> {
   case = report.cases.get(label) else return [label, "not declared"]
   place = if case.pallet is some(pallet) { "on {pallet}" } else { "no pallet" }
   [label, place, "{case.missing_packs} missing", describe(case.standing)]
+}
+
+fn mismatch_row(found: Mismatch) -> List<Text> {
+  lots = if found.lots.is_empty() { "no lot" } else { "lot {found.lots.join(", ")}" }
+  dates = found.dates.map(date => "{date}")
+  [found.serial, lots, if dates.is_empty() { "no date" } else { "expires {dates.join(", ")}" }]
 }
 
 fn copy_row(found: PossibleCopy) -> List<Text> {
@@ -84,6 +91,7 @@ pub fn render(report: Report, manifest: Manifest) -> Text {
     section("Cases to open next", report.cases_to_open, label => case_row(report, label)),
     section("Cases to find and scan", report.cases_to_find, label => case_row(report, label)),
     section("Undeclared labels", report.undeclared_labels, label => [label]),
+    section("Mismatches", report.mismatches else [], mismatch_row),
     section("Possible copies", report.possible_copies, copy_row),
     section("Surprises", report.surprises, surprise_row),
     section("Trusted cases", trusted, label => case_row(report, label)),

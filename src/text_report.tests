@@ -1,6 +1,7 @@
 import json
 import ./manifests
 import ./model { Delivery }
+import ./sample { pack }
 import ./scans { Scan }
 
 // Reads a printed report back. Each row has its cells joined by `|`, under its section's heading.
@@ -109,9 +110,9 @@ fn render_codes_with(middle: Str) -> Text {
 
   scanned: List<Scan> = [
     :sealed("<C{middle}>"),
-    :pack("<a{middle}>", "<Z{middle}>"),
-    :pack("<z{middle}>", none),
-    :pack("<z{middle}>", "<Z{middle}>"),
+    pack("<a{middle}>", "<Z{middle}>"),
+    pack("<z{middle}>", none),
+    pack("<z{middle}>", "<Z{middle}>"),
   ]
 
   render(reports.build(manifest, scanned), manifest)

@@ -34,7 +34,7 @@ fn Evidence.add(edit self, manifest: Manifest, scan: Scan) {
   match scan {
     :sealed(label) => @sealed.add(label)
     :opened(label) => @opened.add(label)
-    :pack(serial, found_in) => {
+    :pack(serial, found_in, _) => {
       @scanned_packs.add(serial)
       if found_in is some(label) { @opened.add(label) }
       if strayed_from(manifest, serial, found_in) is some(home) {
