@@ -8,6 +8,9 @@ import ./scans { Scan }
 // A pack with two different lots or dates, which may be falsified.
 pub data Mismatch { serial: Code, lots: List<Text>, dates: List<Date> }
 
+// `date` is the pack's earliest.
+pub data ShortDated { serial: Code, declared_in: Code?, date: Date? }
+
 // All that the manifest and the scans give for one pack. Repeats are kept, since searching for them
 // would be slow for a pack with many lots.
 pub type Given { lots: List<Text> = [], dates: List<Date> = [] }
@@ -57,4 +60,22 @@ fn serials_where(packs: Map<Code, Given>, wanted: fn(Given) -> Bool) -> List<Cod
 
 pub fn find_mismatches(packs: Map<Code, Given>) -> List<Mismatch> {
   serials_where(packs, given => given.disagrees()).map(serial => packs[serial].to_mismatch(serial))
+}
+
+fn Given.is_short_dated(self, good_until: Date) -> Bool {
+  @dates.is_empty() or @dates.any(date => date < good_until)
+}
+
+// Without a day to reach, no pack is short-dated.
+pub fn find_short_dated(
+  packs: Map<Code, Given>,
+  manifest: Manifest,
+  good_until: Date?,
+) -> List<ShortDated> {
+  day = good_until else return []
+  serials_where(packs, given => given.is_short_dated(day)).map(serial => ShortDated {
+    serial,
+    declared_in: manifest.case_of.get(serial),
+    date: packs[serial].dates.min(),
+  })
 }

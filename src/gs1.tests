@@ -172,3 +172,152 @@ test "an undeclared pack can be a mismatch, but a label can't" with scenarios {
     )
   })
 }
+
+test "a stray pack costs its case its trust, and JSON has both lists though they're empty"
+    with scenarios {
+  rows = [
+    "sealed,]C100350123450000000016,",
+    "sealed,]C1011501234567890710L9\u{1d}21K1,",
+    "pack,]d201040063813339311728022921A1,",
+    "pack,(01)04006381333931(21)A1,00050123450000000015",
+    "pack,010400638133393121A2,(00)050123450000000015",
+  ]
+
+  stdout = [
+    `{"cases_to_open":["(00)050123450000000022"],"cases_to_find":[],"undeclared_labels":[],`,
+    `"mismatches":[],"short_dated":[],"possible_copies":[{"serial":"(01)04006381333931(21)A1",`,
+    `"loose":true,"found_in":["(00)050123450000000015"]}],`,
+    `"surprises":[{"serial":"(01)04006381333931(21)A1","declared_in":"(00)050123450000000022"},`,
+    `{"serial":"(01)04006381333931(21)A1","declared_in":"(00)050123450000000022",`,
+    `"found_in":"(00)050123450000000015"},{"serial":"(01)04006381333931(21)A2",`,
+    `"found_in":"(00)050123450000000015"}],`,
+    `"cases":{"(00)050123450000000015":{"pallet":"(00)350123450000000016","standing":"opened",`,
+    `"missing_packs":2},"(00)050123450000000022":{"pallet":"(00)350123450000000016",`,
+    `"standing":"lost_a_pack","missing_packs":1},"(01)15012345678907(21)K1":{"standing":"sealed",`,
+    `"missing_packs":0}},"confirmed":["(01)04006381333931(21)A1"],`,
+    `"inferred":["(01)05012345678900(21)A5"],"missing":["(01)05012345678900(21)A1",`,
+    `"(01)05012345678900(21)A2","(01)04006381333931(21)a1"],`,
+    `"unexpected":["(01)04006381333931(21)A2"]}`,
+    "\n",
+  ].join("")
+  expect_result("--gs1 --json", five_packs, rows, CommandResult { exit_code: 1, stdout })
+}
+
+test "a short-dated pack holds the delivery, although its case is sealed" with scenarios {
+  rows = ["sealed,]C100350123450000000016,", "sealed,]C1011501234567890710L9\u{1d}21K1,"]
+
+  stdout = """
+    Packs: 0 confirmed, 5 inferred, 0 missing, 0 unexpected
+
+    Short-dated packs (2)
+      (01)05012345678900(21)A2  declared in (00)050123450000000015    expires 2027-05-31
+      (01)05012345678900(21)A5  declared in (01)15012345678907(21)K1  no date
+
+    Trusted cases (3)
+      (00)050123450000000015    on (00)350123450000000016  0 missing  on a sealed pallet
+      (00)050123450000000022    on (00)350123450000000016  0 missing  on a sealed pallet
+      (01)15012345678907(21)K1  no pallet                  0 missing  seen sealed
+
+    Inferred packs (5)
+      (01)05012345678900(21)A1  declared in (00)050123450000000015
+      (01)05012345678900(21)A2  declared in (00)050123450000000015
+      (01)04006381333931(21)A1  declared in (00)050123450000000022
+      (01)04006381333931(21)a1  declared in (00)050123450000000022
+      (01)05012345678900(21)A5  declared in (01)15012345678907(21)K1
+
+    """
+  expect_result("--gs1 --good-until 2027-06-30", five_packs, rows, CommandResult {
+    exit_code: 1,
+    stdout,
+  })
+}
+
+test "mismatches and short-dated packs of every status, as JSON" with scenarios {
+  rows = [
+    "sealed,]C100350123450000000016,",
+    "pack,01050123456789001727060010L7\u{1d}21A1,00050123450000000015",
+    "pack,010501234567890021A9,00050123450000000015",
+    "pack,010501234567890010L8\u{1d}21A8\u{1d}17290101,00050123450000000015",
+    "pack,010501234567890010L10\u{1d}21A8,00050123450000000015",
+  ]
+
+  stdout = [
+    `{"cases_to_open":[],"cases_to_find":["(01)15012345678907(21)K1"],"undeclared_labels":[],`,
+    `"mismatches":[{"serial":"(01)05012345678900(21)A1","lots":["L7"],`,
+    `"dates":["2027-06-30","2027-07-31"]},{"serial":"(01)05012345678900(21)A8",`,
+    `"lots":["L10","L8"],"dates":["2029-01-01"]}],`,
+    `"short_dated":[{"serial":"(01)04006381333931(21)a1","declared_in":"(00)050123450000000022",`,
+    `"date":"2027-06-30"},{"serial":"(01)05012345678900(21)A1",`,
+    `"declared_in":"(00)050123450000000015","date":"2027-06-30"},`,
+    `{"serial":"(01)05012345678900(21)A2","declared_in":"(00)050123450000000015",`,
+    `"date":"2027-05-31"},{"serial":"(01)05012345678900(21)A5",`,
+    `"declared_in":"(01)15012345678907(21)K1"},{"serial":"(01)05012345678900(21)A9"}],`,
+    `"possible_copies":[],"surprises":[{"serial":"(01)05012345678900(21)A8",`,
+    `"found_in":"(00)050123450000000015"},{"serial":"(01)05012345678900(21)A9",`,
+    `"found_in":"(00)050123450000000015"}],`,
+    `"cases":{"(00)050123450000000015":{"pallet":"(00)350123450000000016","standing":"opened",`,
+    `"missing_packs":1},"(00)050123450000000022":{"pallet":"(00)350123450000000016",`,
+    `"standing":"on_sealed_pallet","missing_packs":0},`,
+    `"(01)15012345678907(21)K1":{"standing":"not_seen","missing_packs":1}},`,
+    `"confirmed":["(01)05012345678900(21)A1"],"inferred":["(01)04006381333931(21)A1",`,
+    `"(01)04006381333931(21)a1"],"missing":["(01)05012345678900(21)A2",`,
+    `"(01)05012345678900(21)A5"],"unexpected":["(01)05012345678900(21)A8",`,
+    `"(01)05012345678900(21)A9"]}`,
+    "\n",
+  ].join("")
+  expect_result("--gs1 --json --good-until 2027-07-01", five_packs, rows, CommandResult {
+    exit_code: 1,
+    stdout,
+  })
+}
+
+test "the two sections come just before the possible copies" with scenarios {
+  rows = all_sealed + [
+    "sealed,00050123450000000039,",
+    "pack,010501234567890021A9\u{1d}10L1,",
+    "pack,010501234567890021A9\u{1d}10L2,00050123450000000015",
+  ]
+
+  sections = """
+    Undeclared labels (1)
+      (00)050123450000000039
+
+    Mismatches (1)
+      (01)05012345678900(21)A9  lot L1, L2  no date
+
+    Short-dated packs (3)
+      (01)05012345678900(21)A2  declared in (00)050123450000000015    expires 2027-05-31
+      (01)05012345678900(21)A5  declared in (01)15012345678907(21)K1  no date
+      (01)05012345678900(21)A9  not declared                          no date
+
+    Possible copies (1)
+    """
+  scenarios.run(main.main, autostart: false, () => {
+    expect run("--gs1 --good-until 2027-06-30", five_packs, rows).stdout.contains(sections)
+  })
+}
+
+test "a pack is good on its last day, and a scan can give the date" with scenarios {
+  (day, exit_code) =
+    each(("1999-12-31", 0), ("2027-05-31", 0), ("2027-06-01", 1), ("9999-12-31", 1))
+  rows = all_sealed + ["pack,01050123456789001799120021A5,011501234567890721K1"]
+  scenarios.run(main.main, autostart: false, () => {
+    expect run("--gs1 --good-until {day}", five_packs, rows).exit_code == exit_code
+  })
+}
+
+test "--good-until needs --gs1, and a real day" with scenarios {
+  scenarios.run(main.main, autostart: false, () => {
+    listing = `{"cases": [{"label": "C1", "packs": ["S11"]}]}`
+    plain = run("--good-until 2027-06-30", listing, ["sealed,C1,"])
+    expect plain.exit_code == 2 and plain.stdout == ""
+    expect plain.stderr.contains("--good-until needs --gs1")
+
+    for day in ["2027-02-29", "2027-06-00", "2027-13-01", "2027-6-30", "270630", ""] {
+      result = run("--gs1 --good-until={day}", five_packs, all_sealed)
+      expect result.exit_code == 2
+        and result.stdout == ""
+        and result.stderr.contains("--good-until")
+    }
+  })
+}

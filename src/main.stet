@@ -3,6 +3,7 @@ import csv
 import io
 import json
 import system
+import time { Date }
 import ./codes
 import ./manifests { Manifest }
 import ./notations { Notation }
@@ -18,10 +19,14 @@ data Options {
   scan_files: ScanFiles,  // CSV with the columns scan, code and found_in
   as_json: Bool,          // print the report as JSON
   gs1: Bool,              // read every code as a GS1 barcode
-}
+  good_until: Date?,      // list the packs that expire before this day, or have no date
+} where gs1 or good_until is none, "--good-until needs --gs1"
 
 Options is cli.Cli {
-  manifest as "MANIFEST", scan_files as "SCANS", as_json as "--json"
+  manifest as "MANIFEST",
+  scan_files as "SCANS",
+  as_json as "--json",
+  good_until as "--good-until YYYY-MM-DD"
 }
 
 type ScanFiles = List<cli.File> where it.size > 0
@@ -91,38 +96,39 @@ fn read_all_scans(files: [cli.File], manifest: Manifest) -> List<Scan> {
 // Returns whether the delivery is settled.
 fn run(options: Options) -> Bool {
   // The report is built from the manifest that was named, and from the rows of all the scan files.
-  claim before reports.build(declared, _) {
+  claim before reports.build(declared, _, _) {
     any read_manifest(file, _) returned found {
       identical(file, options.manifest) and identical(found, declared)
     }
   }
 
-  claim before reports.build(_, scanned) {
+  claim before reports.build(_, scanned, _) {
     any read_all_scans(files, _) returned found {
       identical(files, options.scan_files) and found == scanned
     }
   }
 
   // Every file is read as barcodes with --gs1, and none is without it.
-  claim before reports.build(declared, _) { (declared.notation == :gs1) == options.gs1 }
+  claim before reports.build(declared, _, _) { (declared.notation == :gs1) == options.gs1 }
   claim before read_all_scans(_, declared) { (declared.notation == :gs1) == options.gs1 }
 
-  claim before reports.build(declared, scanned) {
+  claim before reports.build(declared, scanned, _) {
     every scan in scanned { scan.fits(declared) }
   }
 
-  claim before reports.build(declared, _) { declared.case_of.size > 0 }
+  claim before reports.build(declared, _, _) { declared.case_of.size > 0 }
+  claim before reports.build(_, _, day) { day == options.good_until }
   claim reports.build.calls.size <= 1
   claim if succeeds {
-    any reports.build(declared, scanned) returned _ {
-      result == rules.is_settled(declared, scanned)
+    any reports.build(declared, scanned, _) returned _ {
+      result == rules.is_settled(declared, scanned, options.good_until)
     }
   }
 
   claim if succeeds { io.write_stdout returned _ }
 
   manifest = read_manifest(options.manifest, if options.gs1 { :gs1 } else { :plain })
-  report = reports.build(manifest, read_all_scans(options.scan_files, manifest))
+  report = reports.build(manifest, read_all_scans(options.scan_files, manifest), options.good_until)
   output = if options.as_json {
     "{json.encode(report)}\n"
   } else {

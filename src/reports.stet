@@ -2,7 +2,8 @@
 part reports_proofs
 
 import json { Json }
-import ./batches { Mismatch }
+import time { Date }
+import ./batches { Mismatch, ShortDated }
 import ./codes { Code }
 import ./manifests { Manifest }
 import ./rules
@@ -21,7 +22,8 @@ pub data Report {
   cases_to_open: List<Code>,
   cases_to_find: List<Code>,  // nothing speaks against these, so their own labels would settle them
   undeclared_labels: List<Code>,
-  mismatches: List<Mismatch>?,  // none unless the codes are barcodes
+  mismatches: List<Mismatch>?,  // this and the next are none unless the codes are barcodes
+  short_dated: List<ShortDated>?,
   possible_copies: List<PossibleCopy>,
   surprises: List<Surprise>,
   cases: Map<Code, CaseSummary>,
@@ -39,6 +41,7 @@ pub Report is Json
 pub fn Report.is_settled(self) -> Bool {
   @possible_copies.is_empty()
     and (@mismatches?.is_empty() else true)
+    and (@short_dated?.is_empty() else true)
     and [@missing, @unexpected, @cases_to_open, @cases_to_find, @undeclared_labels].all(
       list => list.is_empty()
     )
@@ -316,7 +319,7 @@ spec fn declared_packs_due(status: Status, manifest: Manifest, scans: [Scan]) ->
   manifest.case_of.keys().filter(serial => trust.due_status(manifest, scans, serial) == status)
 }
 
-pub fn build(manifest: Manifest, scans: [Scan]) -> Report {
+pub fn build(manifest: Manifest, scans: [Scan], good_until: Date? = none) -> Report {
   claim lists_exactly(result.confirmed, :confirmed, manifest, scans)
   claim lists_exactly(result.inferred, :inferred, manifest, scans)
   claim lists_exactly(result.missing, :missing, manifest, scans)
@@ -347,7 +350,7 @@ pub fn build(manifest: Manifest, scans: [Scan]) -> Report {
 
   claim are_the_copies(result.possible_copies, scans)
   claim are_the_surprises(result.surprises, manifest, scans)
-  claim result.is_settled() == rules.is_settled(manifest, scans)
+  claim result.is_settled() == rules.is_settled(manifest, scans, good_until)
 
   claim result.cases.keys() == manifest.cases.keys()
   claim every label, summary in result.cases {
@@ -391,6 +394,7 @@ pub fn build(manifest: Manifest, scans: [Scan]) -> Report {
     ),
     undeclared_labels: ascending(verdict.undeclared_unopened + verdict.undeclared_opened),
     mismatches: given.map(packs => batches.find_mismatches(packs)),
+    short_dated: given.map(packs => batches.find_short_dated(packs, manifest, good_until)),
     possible_copies: find_possible_copies(scans, surprises),
     surprises,
     cases,
@@ -401,7 +405,7 @@ pub fn build(manifest: Manifest, scans: [Scan]) -> Report {
   }
 
   // Whatever comes first in one of these lists shows that the delivery isn't settled.
-  spec is_settled = rules.is_settled(manifest, scans)
+  spec is_settled = rules.is_settled(manifest, scans, good_until)
   prove if report.missing.first() is some(serial) {
     times_in(report.missing, serial) > 0 and not is_settled
   }
@@ -434,11 +438,12 @@ pub fn build(manifest: Manifest, scans: [Scan]) -> Report {
 pub proof fn settling_vouches_for_each_unseen_pack(
   manifest: Manifest,
   scans: [Scan],
+  good_until: Date?,
   unseen: Code,
   label: Code,
 ) {
   require manifest.case_of.get(unseen) == label, not rules.was_scanned(scans, unseen)
-  claim if build(manifest, scans) returns report and report.is_settled() {
+  claim if build(manifest, scans, good_until) returns report and report.is_settled() {
     not scans.has(:opened(label))
       and (every scan in scans {
         if scan is :pack(serial, found_in, _) {
@@ -452,37 +457,48 @@ pub proof fn settling_vouches_for_each_unseen_pack(
 }
 
 // The harm: the pharmacy is told that it's done, while it holds a pack that no supplier declared.
-pub proof fn an_undeclared_pack_never_settles(manifest: Manifest, scans: [Scan], scan: Scan) {
+pub proof fn an_undeclared_pack_never_settles(
+  manifest: Manifest,
+  scans: [Scan],
+  good_until: Date?,
+  scan: Scan,
+) {
   require scans.has(scan), scan is :pack(serial, _, _) and not manifest.case_of.has(serial)
-  claim if build(manifest, scans) returns report { not report.is_settled() }
+  claim if build(manifest, scans, good_until) returns report { not report.is_settled() }
 }
 
 // The harm: the pharmacy is told that it's done, while two of its packs may bear one serial number.
 pub proof fn a_pack_in_two_places_never_settles(
   manifest: Manifest,
   scans: [Scan],
+  good_until: Date?,
   serial: Code,
   here: Code?,
   there: Code?,
 ) {
   require rules.was_found(scans, serial, here), rules.was_found(scans, serial, there), here != there
-  claim if build(manifest, scans) returns report { not report.is_settled() }
+  claim if build(manifest, scans, good_until) returns report { not report.is_settled() }
 }
 
 // The whole report is the same, down to the order of each list.
-pub proof fn repeats_and_order_change_no_report(manifest: Manifest, scans: [Scan], others: [Scan]) {
+pub proof fn repeats_and_order_change_no_report(
+  manifest: Manifest,
+  scans: [Scan],
+  others: [Scan],
+  good_until: Date?,
+) {
   require every scan in scans { others.has(scan) }
   require every scan in others { scans.has(scan) }
-  claim if build(manifest, scans) returns one {
-    if build(manifest, others) returns other {
+  claim if build(manifest, scans, good_until) returns one {
+    if build(manifest, others, good_until) returns other {
       one == other and one.cases.keys() == other.cases.keys()
     }
   }
 
   rules.only_the_set_of_scans_counts(manifest, scans, others)
   same_packs_are_due(manifest, scans, others)
-  if build(manifest, scans) returns one {
-    if build(manifest, others) returns other {
+  if build(manifest, scans, good_until) returns one {
+    if build(manifest, others, good_until) returns other {
       // Without this and the next step, the proof needs a long search.
       prove every label: Code {
         trust.due_standing(manifest, scans, label) == trust.due_standing(manifest, others, label)

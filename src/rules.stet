@@ -120,9 +120,22 @@ pub spec fn is_mismatch(manifest: Manifest, scans: [Scan], serial: Code) -> Bool
     }
 }
 
+// The pack was declared or scanned, and it has no date, or one before that day.
+pub spec fn is_short_dated(
+  manifest: Manifest,
+  scans: [Scan],
+  good_until: Date?,
+  serial: Code,
+) -> Bool {
+  day = good_until else return false
+  (manifest.case_of.has(serial) or was_scanned(scans, serial))
+    and ((every date: Date { not has_date(manifest, scans, serial, date) })
+      or any date: Date { has_date(manifest, scans, serial, date) and date < day })
+}
+
 // Every declared pack and case is accounted for, nothing else has turned up, no pack has turned up
 // in two places, and no barcode's lot or date is in question.
-pub spec fn is_settled(manifest: Manifest, scans: [Scan]) -> Bool {
+pub spec fn is_settled(manifest: Manifest, scans: [Scan], good_until: Date?) -> Bool {
   (every serial, label in manifest.case_of {
     was_scanned(scans, serial) or is_trusted(manifest, scans, label)
   })
@@ -134,8 +147,10 @@ pub spec fn is_settled(manifest: Manifest, scans: [Scan]) -> Bool {
     })
     and (every label: Code { not is_undeclared_label(manifest, scans, label) })
     and (every serial: Code { not is_possible_copy(scans, serial) })
-    and (manifest.notation == :plain
-      or every serial: Code { not is_mismatch(manifest, scans, serial) })
+    and (manifest.notation == :plain or every serial: Code {
+      not is_mismatch(manifest, scans, serial)
+        and not is_short_dated(manifest, scans, good_until, serial)
+    })
 }
 
 pub proof fn only_the_set_of_scans_counts(manifest: Manifest, scans: [Scan], others: [Scan]) {

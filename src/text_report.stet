@@ -1,6 +1,7 @@
 // Lays a report out for people. What to do next comes first, and the long lists last.
+import time { Date }
 import unicode
-import ./batches { Mismatch }
+import ./batches { Mismatch, ShortDated }
 import ./codes { Code }
 import ./manifests { Manifest }
 import ./reports { PossibleCopy, Report, Surprise }
@@ -21,10 +22,22 @@ fn case_row(report: Report, label: Code) -> List<Text> {
   [label, place, "{case.missing_packs} missing", describe(case.standing)]
 }
 
+fn declared_cell(case: Code?) -> Text {
+  if case is some(label) { "declared in {label}" } else { "not declared" }
+}
+
+fn expiry_cell(dates: [Date]) -> Text {
+  if dates.is_empty() { "no date" } else { "expires {dates.map(date => "{date}").join(", ")}" }
+}
+
 fn mismatch_row(found: Mismatch) -> List<Text> {
   lots = if found.lots.is_empty() { "no lot" } else { "lot {found.lots.join(", ")}" }
-  dates = found.dates.map(date => "{date}")
-  [found.serial, lots, if dates.is_empty() { "no date" } else { "expires {dates.join(", ")}" }]
+  [found.serial, lots, expiry_cell(found.dates)]
+}
+
+fn short_dated_row(found: ShortDated) -> List<Text> {
+  dates: List<Date> = if found.date is some(date) { [date] } else { [] }
+  [found.serial, declared_cell(found.declared_in), expiry_cell(dates)]
 }
 
 fn copy_row(found: PossibleCopy) -> List<Text> {
@@ -36,7 +49,7 @@ fn copy_row(found: PossibleCopy) -> List<Text> {
 fn surprise_row(surprise: Surprise) -> List<Text> {
   [
     surprise.serial,
-    if surprise.declared_in is some(label) { "declared in {label}" } else { "not declared" },
+    declared_cell(surprise.declared_in),
     if surprise.found_in is some(label) { "found in {label}" } else { "found loose" },
   ]
 }
@@ -92,6 +105,7 @@ pub fn render(report: Report, manifest: Manifest) -> Text {
     section("Cases to find and scan", report.cases_to_find, label => case_row(report, label)),
     section("Undeclared labels", report.undeclared_labels, label => [label]),
     section("Mismatches", report.mismatches else [], mismatch_row),
+    section("Short-dated packs", report.short_dated else [], short_dated_row),
     section("Possible copies", report.possible_copies, copy_row),
     section("Surprises", report.surprises, surprise_row),
     section("Trusted cases", trusted, label => case_row(report, label)),
