@@ -20,7 +20,7 @@ const case_labels: [Label] = [:b, :c, :a]
 const pallet_labels: [Label] = [:q, :p]
 const undeclared_labels: [Label] = [:y, :z]  // in alphabetical order
 
-fn Delivery.home(self, serial: Serial) -> Label? { try @homes.get(Int(serial)) }
+pub fn Delivery.home(self, serial: Serial) -> Label? { try @homes.get(Int(serial)) }
 fn Delivery.pallet(self, label: Label) -> Label? { try (try @pallets.get(Int(label))) }
 
 fn Delivery.sightings(self) -> List<(Serial, Label?)> {
@@ -31,7 +31,7 @@ fn Delivery.sightings(self) -> List<(Serial, Label?)> {
   })
 }
 
-fn Delivery.was_scanned(self, serial: Serial) -> Bool {
+pub fn Delivery.was_scanned(self, serial: Serial) -> Bool {
   @sightings().any(((scanned, _)) => scanned == serial)
 }
 
