@@ -3,6 +3,7 @@ part reports_proofs
 
 import json { Json }
 import time { Date }
+import ./barcodes { Batch }
 import ./batches { Mismatch, ShortDated }
 import ./codes { Code }
 import ./manifests { Manifest }
@@ -348,6 +349,13 @@ pub fn build(manifest: Manifest, scans: [Scan], good_until: Date? = none) -> Rep
     result.undeclared_labels.has(label) == rules.is_undeclared_label(manifest, scans, label)
   }
 
+  claim (result.mismatches is not none) == (manifest.notation == :gs1)
+  claim (result.short_dated is not none) == (manifest.notation == :gs1)
+  claim if result.mismatches is some(list) { batches.are_the_mismatches(list, manifest, scans) }
+  claim if result.short_dated is some(list) {
+    batches.are_the_short_dated(list, manifest, scans, good_until)
+  }
+
   claim are_the_copies(result.possible_copies, scans)
   claim are_the_surprises(result.surprises, manifest, scans)
   claim result.is_settled() == rules.is_settled(manifest, scans, good_until)
@@ -372,7 +380,11 @@ pub fn build(manifest: Manifest, scans: [Scan], good_until: Date? = none) -> Rep
   cases = summarize_cases(manifest, verdict)
   declared = manifest.case_of.keys()
   surprises = find_surprises(manifest, scans)
-  given = if manifest.notation == :gs1 { batches.gather(manifest, scans) } else { none }
+  findings = if manifest.notation == :gs1 {
+    batches.check(manifest, scans, good_until)
+  } else {
+    none
+  }
 
   // Without this, the order of the packs needs a long search.
   prove every status: Status {
@@ -393,8 +405,8 @@ pub fn build(manifest: Manifest, scans: [Scan], good_until: Date? = none) -> Rep
       standing => standing is :not_seen | :on_doubtful_pallet,
     ),
     undeclared_labels: ascending(verdict.undeclared_unopened + verdict.undeclared_opened),
-    mismatches: given.map(packs => batches.find_mismatches(packs)),
-    short_dated: given.map(packs => batches.find_short_dated(packs, manifest, good_until)),
+    mismatches: findings?.mismatches,
+    short_dated: findings?.short_dated,
     possible_copies: find_possible_copies(scans, surprises),
     surprises,
     cases,
@@ -428,6 +440,14 @@ pub fn build(manifest: Manifest, scans: [Scan], good_until: Date? = none) -> Rep
 
   prove if report.possible_copies.first() is some(found) {
     rules.is_possible_copy(scans, found.serial) and not is_settled
+  }
+
+  prove if report.mismatches is some(list) and list.first() is some(found) {
+    rules.is_mismatch(manifest, scans, found.serial) and not is_settled
+  }
+
+  prove if report.short_dated is some(list) and list.first() is some(found) {
+    rules.is_short_dated(manifest, scans, good_until, found.serial) and not is_settled
   }
 
   report
@@ -480,6 +500,48 @@ pub proof fn a_pack_in_two_places_never_settles(
   claim if build(manifest, scans, good_until) returns report { not report.is_settled() }
 }
 
+// The harm: the pharmacy is told that it's done, while a pack's barcode contradicts the supplier or
+// another scan.
+pub proof fn a_contradicted_barcode_never_settles(
+  manifest: Manifest,
+  scans: [Scan],
+  good_until: Date?,
+  serial: Code,
+  here: Code?,
+  there: Code?,
+  seen: Batch,
+  other: Batch,
+) {
+  require manifest.notation == :gs1, scans.has(:pack(serial, here, seen))
+  require manifest.batch_of.get(serial) == other or scans.has(:pack(serial, there, other))
+  claim if build(manifest, scans, good_until) returns report and report.is_settled() {
+    (seen.lot is none or other.lot is none or seen.lot == other.lot)
+      and (seen.expiry is none or other.expiry is none or seen.expiry == other.expiry)
+  }
+
+  prove if seen.lot is some(lot) { rules.has_lot(manifest, scans, serial, lot) }
+  prove if other.lot is some(lot) { rules.has_lot(manifest, scans, serial, lot) }
+  prove if seen.expiry is some(date) { rules.has_date(manifest, scans, serial, date) }
+  prove if other.expiry is some(date) { rules.has_date(manifest, scans, serial, date) }
+}
+
+// The harm: the pharmacy is told that it's done, and shelves old stock from a case that it never
+// opened.
+pub proof fn settling_vouches_for_each_unseen_date(
+  manifest: Manifest,
+  scans: [Scan],
+  good_until: Date,
+  unseen: Code,
+) {
+  require manifest.notation == :gs1, manifest.case_of.has(unseen)
+  require not rules.was_scanned(scans, unseen)
+  claim if build(manifest, scans, good_until) returns report and report.is_settled() {
+    manifest.batch_of.get(unseen) is some(batch)
+      and batch.expiry is some(date)
+      and date >= good_until
+  }
+}
+
 // The whole report is the same, down to the order of each list.
 pub proof fn repeats_and_order_change_no_report(
   manifest: Manifest,
@@ -514,6 +576,14 @@ pub proof fn repeats_and_order_change_no_report(
       }
 
       one_ascending_order(one.unexpected, other.unexpected)
+      if one.mismatches is some(these) and other.mismatches is some(those) {
+        batches.same_mismatches(these, those, manifest, scans, others)
+      }
+
+      if one.short_dated is some(these) and other.short_dated is some(those) {
+        batches.same_short_dated(these, those, manifest, scans, others, good_until)
+      }
+
       same_copies(one.possible_copies, other.possible_copies, scans, others)
       same_surprises(one.surprises, other.surprises, manifest, scans, others)
     }

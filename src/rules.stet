@@ -166,3 +166,19 @@ pub proof fn only_the_set_of_scans_counts(manifest: Manifest, scans: [Scan], oth
     has_lost_a_pack(manifest, scans, code) == has_lost_a_pack(manifest, others, code)
   }
 }
+
+pub proof fn same_batches_are_given(manifest: Manifest, scans: [Scan], others: [Scan]) {
+  require every scan in scans { others.has(scan) }
+  require every scan in others { scans.has(scan) }
+  claim every serial: Code {
+    every lot: Text {
+      has_lot(manifest, scans, serial, lot) == has_lot(manifest, others, serial, lot)
+    }
+  }
+
+  claim every serial: Code {
+    every date: Date {
+      has_date(manifest, scans, serial, date) == has_date(manifest, others, serial, date)
+    }
+  }
+}
