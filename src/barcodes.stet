@@ -1,4 +1,6 @@
 // Reads a GS1 barcode, whether it's bracketed or raw, and in whatever order it has its fields.
+part barcodes_rules
+
 import time { Date }
 import ./codes { Code }
 
@@ -18,7 +20,7 @@ pub table Key | number: Str | digits: Size? = none {
   national_5  | "715"
 }
 
-data Field { key: Key, value: Str }
+pub data Field { key: Key, value: Str }
 
 // What a barcode says of the batch that its pack was made in.
 pub data Batch { lot: Text? = none, expiry: Date? = none }
@@ -46,50 +48,95 @@ table Key.describe_value(self) -> Str {
 
 const separator: u8 = 29
 
-fn split_bracketed(text: Str) -> List<Field> {
-  var fields = List<Field>(), rest = text
-  while not rest.is_empty() {
-    opened = rest.strip_prefix("(") else fail Flaw.unknown_field
-    (key, after_key) = split_key(opened)
-    closed = after_key.strip_prefix(")") else fail Flaw.unknown_field
-    end = closed.find_or_end('(')
-    fields.push(new_field(fields, key, closed[..end]))
-    rest = closed[end..]
+type Style = bracketed | raw
+
+// This and the next return the first field, which may be invalid, and the text after it.
+fn first_bracketed(text: Str) -> (Field, Str) {
+  claim if succeeds { after_field(text, result.0, :bracketed) == result.1.bytes }
+  claim every field: Field {
+    if field.is_allowed() and after_field(text, field, :bracketed) is not none {
+      succeeds and result.0 == field
+    }
   }
 
-  fields
+  opened = text.strip_prefix("(") else fail Flaw.unknown_field
+  (key, after_key) = split_key(opened)
+  closed = after_key.strip_prefix(")") else fail Flaw.unknown_field
+  end = closed.find_or_end('(')
+  (Field { key, value: closed[..end] }, closed[end..])
 }
 
-fn split_raw(text: Str) -> List<Field> {
+fn first_raw(text: Str) -> (Field, Str) {
+  claim if succeeds { after_field(text, result.0, :raw) == result.1.bytes }
+  claim every field: Field {
+    if field.is_allowed() and after_field(text, field, :raw) is not none {
+      succeeds and result.0 == field
+    }
+  }
+
+  (key, after_key) = split_key(text)
+  end = key.digits else after_key.find_or_end(separator)
+  value = after_key.slice(0, end) else fail Flaw.bad_value(key)
+  (Field { key, value }, after_key[end..])
+}
+
+fn split_fields(text: Str, style: Style) -> List<Field> {
+  claim if succeeds { are_allowed(result) and is_written(text, result, style) }
+  claim every meant: List<Field> {
+    if are_allowed(meant) and is_written(text, meant, style) { succeeds and result == meant }
+  }
+
   var fields = List<Field>(), rest = text
   while not rest.is_empty() {
-    if rest[0] == separator {
+    invariant are_allowed(fields)
+    invariant reads_only_what_is_written(text, fields, rest, style)
+    invariant every meant: List<Field> {
+      if are_allowed(meant) and is_written(text, meant, style) {
+        fields.is_prefix_of(meant) and is_written(rest, meant[fields.size..], style)
+      }
+    }
+
+    if style == :raw and rest[0] == separator {
       rest = rest[1..]
       continue
     }
 
-    (key, after_key) = split_key(rest)
-    end = key.digits else after_key.find_or_end(separator)
-    value = after_key.slice(0, end) else fail Flaw.bad_value(key)
-    fields.push(new_field(fields, key, value))
-    rest = after_key[end..]
+    (field, after) = if style == :raw { first_raw(rest) } else { first_bracketed(rest) }
+    if not field.is_valid() { fail Flaw.bad_value(field.key) }
+    if fields.any(earlier => earlier.key == field.key) { fail Flaw.repeated(field.key) }
+    proof one_more_field(text, fields, rest, field, after, style)
+    fields.push(field)
+    rest = after
   }
 
+  proof nothing_is_left(text, fields, style)
   fields
 }
 
 // No field's number begins with another's, so at most one fits.
 fn split_key(text: Str) -> (Key, Str) {
+  claim if succeeds { text.bytes == result.0.number.bytes + result.1.bytes }
+  claim every key: Key {
+    if text.starts_with(key.number) { succeeds and result.0 == key }
+  }
+
   key = Key.all.first_where(key => text.starts_with(key.number)) else fail Flaw.unknown_field
   (key, text[key.number.size..])
 }
 
 fn split(text: Str) -> List<Field> {
-  if text.starts_with("(") { return split_bracketed(text) }
-  split_raw(text.strip_prefix("]d2") else text.strip_prefix("]C1") else text)
+  claim if succeeds { spells(text, result) }
+  claim every meant: List<Field> {
+    if spells(text, meant) { succeeds and result == meant }
+  }
+
+  if text.starts_with("(") { return split_fields(text, :bracketed) }
+  split_fields(text.strip_prefix("]d2") else text.strip_prefix("]C1") else text, :raw)
 }
 
 fn has_right_check_digit(digits: [u8]) -> Bool {
+  claim result == (weighted_sum(digits) % 10 == 0)
+
   var total = 0
   for at, digit in digits {
     total += (Int(digit) - '0') * if (digits.size - at) % 2 == 1 { 1 } else { 3 }
@@ -99,6 +146,8 @@ fn has_right_check_digit(digits: [u8]) -> Bool {
 }
 
 fn parse_expiry(digits: [u8]) -> Date? {
+  claim if are_digits(digits, 6) { result == day_of(digits) }
+
   number = try digits.parse_digits(10)
   (year, month, day) = (2000 + number / 10_000, number / 100 % 100, number % 100)
   if not (1 <= month <= 12) { return none }
@@ -106,6 +155,8 @@ fn parse_expiry(digits: [u8]) -> Date? {
 }
 
 fn Field.is_valid(self) -> Bool {
+  claim result == @is_allowed()
+
   digits = @key.digits else return 1 <= @value.size <= 20
     and @value.bytes.all(byte => byte is '!'..='~' and byte is not '(' | ')')
 
@@ -114,15 +165,6 @@ fn Field.is_valid(self) -> Bool {
     :expiry => parse_expiry(@value) is not none
     else => true
   }
-}
-
-fn new_field(earlier: [Field], key: Key, value: Str) -> Field {
-  from value
-
-  field = Field { key, value }
-  if not field.is_valid() { fail Flaw.bad_value(key) }
-  if earlier.any(other => other.key == key) { fail Flaw.repeated(key) }
-  field
 }
 
 fn value_of(fields: [Field], key: Key) -> Str? {
@@ -140,6 +182,19 @@ fn container_name(fields: [Field]) -> Code? {
 }
 
 pub fn parse_pack(text: Str) -> Pack {
+  claim if succeeds {
+    any fields: List<Field> { spells(text, fields) }
+  }
+
+  claim every fields: List<Field> {
+    if spells(text, fields) {
+      succeeds == are_a_pack(fields)
+        and if succeeds {
+          give_name(fields, result.name) and give_batch(fields, result.batch)
+        }
+    }
+  }
+
   fields = split(text)
   name = pack_name(fields) else fail Flaw.not_a_pack
   expiry = if value_of(fields, :expiry) is some(digits) { parse_expiry(digits) } else { none }
@@ -148,6 +203,17 @@ pub fn parse_pack(text: Str) -> Pack {
 
 // Returns the label's name. Its lot and date are checked, and then ignored.
 pub fn parse_label(text: Str) -> Code {
+  claim if succeeds {
+    any fields: List<Field> { spells(text, fields) }
+  }
+
+  claim every fields: List<Field> {
+    if spells(text, fields) {
+      succeeds == (are_a_pack(fields) or are_a_container(fields))
+        and if succeeds { give_name(fields, result) }
+    }
+  }
+
   fields = split(text)
   pack_name(fields) else container_name(fields) else fail Flaw.not_a_label
 }
