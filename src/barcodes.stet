@@ -88,6 +88,7 @@ fn split_fields(text: Str, style: Style) -> List<Field> {
 
   var fields = List<Field>(), rest = text
   while not rest.is_empty() {
+    // Only valid fields that are written there have been read, and no valid spelling is ruled out.
     invariant are_allowed(fields)
     invariant reads_only_what_is_written(text, fields, rest, style)
     invariant every meant: List<Field> {

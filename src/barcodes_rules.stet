@@ -116,6 +116,11 @@ pub proof fn spelling_changes_nothing(one: Str, other: Str, these: [Field], thos
   require spells(one, these), spells(other, those), is_permutation(these, those)
   claim if parse_pack(one) returns pack { parse_pack(other) == pack }
   claim if parse_label(one) returns name { parse_label(other) == name }
+
+  // Without these, the proof needs a long search.
+  prove every field in these { those.has(field) }
+  prove every field in those { these.has(field) }
+  prove every key: Key { has_key(these, key) == has_key(those, key) }
 }
 
 // The harm: a pack is counted as another, because their products or serials run together.
@@ -152,8 +157,6 @@ proof fn ends_with(text: [u8], fields: [Field], rest: [u8], style: Style, later:
 proof fn nothing_is_left(text: [u8], fields: [Field], style: Style) {
   require reads_only_what_is_written(text, fields, [], style)
   claim is_written(text, fields, style)
-
-  ends_with(text, fields, [], style, Later { fields: [] })
 }
 
 proof fn one_more_field(

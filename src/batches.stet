@@ -227,12 +227,6 @@ pub proof fn same_short_dated(
   claim identical(one, other)
 
   rules.same_batches_are_given(manifest, scans, others)
-  rules.only_the_set_of_scans_counts(manifest, scans, others)
-  prove every a in one {
-    every b in other {
-      if a.serial == b.serial { identical(a, b) }
-    }
-  }
 
   same_members_sorted(one, other, (a, b) => a.serial < b.serial)
 }

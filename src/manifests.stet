@@ -175,8 +175,6 @@ fn Manifest.add_cases(edit self, cases: [ListedCase], pallet: Code?) {
   claim identical(@pallets, old @pallets)
 
   for at, listed in cases {
-    invariant identical(@pallets, old @pallets)
-    invariant @keeps(old self)
     invariant every done in cases[..at] { @has_case(done, pallet) }
     invariant @cases.keys() == (old @cases).keys() + labels_of(cases[..at], @notation)
     invariant @case_of.keys() == (old @case_of).keys() + serials_in(cases[..at], @notation)

@@ -519,6 +519,7 @@ pub proof fn a_contradicted_barcode_never_settles(
       and (seen.expiry is none or other.expiry is none or seen.expiry == other.expiry)
   }
 
+  // All four are among what the rules compare.
   prove if seen.lot is some(lot) { rules.has_lot(manifest, scans, serial, lot) }
   prove if other.lot is some(lot) { rules.has_lot(manifest, scans, serial, lot) }
   prove if seen.expiry is some(date) { rules.has_date(manifest, scans, serial, date) }
