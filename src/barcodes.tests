@@ -71,7 +71,7 @@ test "refuses a repeated field, even one that's ignored or has the same value" {
 }
 
 test "a value of varying length has 1 to 20 visible characters, without round brackets" {
-  number = each("10", "710", "715")
+  number = each("10", "710", "711", "712", "713", "714", "715")
   good = each("a", "!\"',\\[]~", "12345678901234567890")
   expect parse_pack("(01){product}(21){good}({number}){good}").name == "(01){product}(21){good}"
 
