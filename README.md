@@ -26,9 +26,10 @@ After more scanning, run it again with all the files. `--json` prints the report
     tmp/main --json example/manifest.json example/scans.csv example/follow-up.csv
 
 It exits with 0 if the delivery is settled: no pack is missing or unexpected, no case is left to open
-or find, no label is undeclared, and there's no possible copy. Otherwise it exits with 1, or with 2
-if a file is invalid or can't be read, or the report can't be written. A settled delivery can still
-have surprises, such as a pack that was found only in the wrong case.
+or find, no label is undeclared, and there's no possible copy, mismatch or short-dated pack.
+Otherwise it exits with 1, or with 2 if an option or a file is invalid, a file can't be read, or the
+report can't be written. A settled delivery can still have surprises, such as a pack that was found
+only in the wrong case.
 
 ## The files
 
@@ -50,10 +51,41 @@ rows that two stray quotes have swallowed. A row whose cells are all empty or sp
 | `pack,S11,C1` | This pack was found in C1, so C1 was opened. |
 | `pack,S11,` | This pack was found loose, outside its case. |
 
-Codes have to match exactly, apart from spaces around them. Each stands for one pack, case or pallet,
-so include the product code if two products can share a serial number. A code that's declared twice
-is refused, and so is a declared label that's scanned as a pack, or a pack that's scanned as a label.
+Without `--gs1`, codes have to match exactly, apart from spaces around them. Each stands for one pack,
+case or pallet, so include the product code if two products can share a serial number.
+
+A code that's declared twice is refused, and so is a declared label that's scanned as a pack, or a
+pack that's scanned as a label.
 The text report and messages spell out a backslash or an invisible character, as in `S11\u{200b}`.
+
+## Barcodes
+
+With `--gs1`, every code in the manifest and the scans, `found_in` included, is a GS1 barcode. Its
+fields come in any order.
+
+| Field | Value |
+|-|-|
+| 00 | container: 18 digits, the last a check digit |
+| 01 | product: 14 digits, the last a check digit |
+| 21, 10 | serial, lot: 1 to 20 visible ASCII characters, without round brackets. Capitals matter. |
+| 17 | expiry date: YYMMDD, a real day in 20YY. Day 00 means the month's last. |
+| 11 | six digits, ignored |
+| 710 to 715 | like a lot, ignored |
+
+A barcode is *bracketed*, as in `(01)05012345678900(21)A1(10)L7`, or *raw*: an optional `]d2` or `]C1`,
+and then each field's number and value. A raw value of varying length runs to the next separator
+(character 29) or the end. Spare separators before or after a raw field are ignored.
+
+**A dropped separator can't always be noticed.** Without it, serial `A1` and lot `L7` read as the
+serial `A110L7`. That's another pack, so it's unexpected, while the real A1's case keeps its trust.
+A lot can swallow a date in the same way. Check that your scanner and your spreadsheet keep
+character 29.
+
+A pack has 01 and 21, without 00. A label is like that, or has 00 and neither of those. These fields
+alone give its *name*, `(01)…(21)…` or `(00)…`, which every rule, order and report uses. So one serial
+under two products is two packs, and a pack that's declared in two spellings is declared twice. A
+label's lot and date must be valid, but are ignored. Anything else, such as an unknown or repeated
+field, refuses the file.
 
 ## What it decides
 
@@ -78,10 +110,27 @@ falsified, so it holds the delivery. If it was a slip, correct the row.
     Possible copies (1)
       S51  found loose, in C1, in C5
 
+With `--gs1`, a pack's lots and dates are all those that the manifest and its scans give. A pack,
+declared or not, with two different lots or two different dates is a *mismatch*, and may be
+falsified. With `--good-until 2027-06-30`, which needs `--gs1`, a pack of any status is *short-dated*
+if its earliest date is before that day, or it has no date. Either holds the delivery, and changes
+no status or standing.
+
+    Mismatches (1)
+      (01)05012345678900(21)A1  lot L7, L8  expires 2027-07-31
+
+    Short-dated packs (2)
+      (01)05012345678900(21)A2  declared in (00)050123450000000015  expires 2027-05-31
+      (01)05012345678900(21)A9  not declared                        no date
+
 In JSON, a case's `standing` is `sealed` or `on_sealed_pallet` if it's trusted, and otherwise `opened`,
 `lost_a_pack`, `on_doubtful_pallet` or `not_seen`. `pallet`, `declared_in` and `found_in` are left out
 where there's none. `possible_copies` is always there, and each entry has all three fields, as in
 `{"serial":"S51","loose":true,"found_in":["C1","C5"]}`.
+
+`mismatches` and `short_dated` are always there with `--gs1`, and never without it. A mismatch has all
+three fields, as in `{"serial":"…","lots":["L7","L8"],"dates":["2027-07-31"]}`. A short-dated pack is
+`{"serial":"…","declared_in":"…","date":"2027-05-31"}`, with its earliest date, less what it lacks.
 
 ## What's proved, and what's tested
 
@@ -90,27 +139,37 @@ Proved, for every run that gets as far as a report:
 - **Nothing in the files is lost.** Each pack in the manifest is kept in its own case, and each case
   on its own pallet. Each line below a scan file's header is empty, or is a whole row that counts as
   the scan that it says. Nothing is added. No code is blank or declared twice, and no declared label
-  is scanned as a pack, or the reverse. The manifest has at least one pack.
+  is scanned as a pack, or the reverse. The manifest has at least one pack. With `--gs1`, each code
+  is kept by its name, and each pack with the lot and date that its barcode gives.
+- **A barcode is accepted exactly when it's valid,** as described above, and gets the name, lot and
+  date that its fields give. So the same fields read alike in every order and spelling, and the
+  report is built from nothing else of a barcode. Packs that differ in product or serial never get
+  the same name.
 - **Each pack counts once.** Every pack that was declared or scanned is in exactly one of the four
   lists, as the table above says, and nothing else is in them. No pack is inferred once another pack
   from its case has been scanned, anywhere.
 - **The possible copies are exactly the serial numbers that were scanned in more than one place,**
   each with all of its places and no others.
+- **The mismatches and short-dated packs are exactly those defined above,** scanned or not. A mismatch
+  has all of its lots and dates, and a short-dated pack its declared case and earliest date. Without
+  `--gs1`, no code is read as a barcode, and the report has neither list.
 - **The rest of the report follows the rules above.** That covers the cases to open and to find, the
   undeclared labels, the surprises, and each case's pallet, standing and number of missing packs.
 - **Each list is in order, with no repeats.** Declared packs and cases keep the supplier's order,
   except that those to open or find have the most missing packs first. Unexpected packs, undeclared
-  labels, possible copies and surprises go by their codes.
+  labels, mismatches, short-dated packs, possible copies and surprises go by their codes. Lots and
+  dates ascend.
 - **Scanning something again in the same place, or in another order, changes nothing in the
   report,** not even the order of a list.
 - **Exit code 0 means settled.** Once the report is written, the code is 0 if every declared pack was
   scanned or is in a trusted case, every declared case was opened or is trusted, nothing undeclared
-  was scanned, and no serial number was scanned in two places. Otherwise it's 1. So after a 0, each
-  pack that nobody scanned is in an unopened case that was seen sealed, by its own label or its
-  pallet's, and no pack of that case was scanned anywhere. If reading a file or writing the report
-  fails, the code is 2.
+  was scanned, no serial number was scanned in two places, and no pack is a mismatch or short-dated.
+  Otherwise it's 1. So after a 0, each pack that nobody scanned is in an unopened case that was seen
+  sealed, by its own label or its pallet's, and no pack of that case was scanned anywhere. With
+  `--good-until`, the supplier also gave it a date no earlier than that day. If reading a file or
+  writing the report fails, the code is 2.
 
-The proofs rely on Stet's libraries to read files and to parse JSON, CSV and spaces. They stop at the
+The proofs rely on Stet's libraries to read files and to parse JSON, CSV, dates and spaces. They stop at the
 report's contents, before it's printed, and say nothing of a run that panics or runs out of memory.
 They can't tell whether the scans are true, whether staff recorded a pack's `found_in`, or whether a
 scan file has lost its last lines. Two packs with one serial number that are found in the same
@@ -119,12 +178,16 @@ place, or both loose, look like one pack that was scanned twice.
 Only tested:
 
 - that valid files are accepted, including those with empty rows
-- the names of the manifest's fields, and the message and line number for a bad file
+- the names of the manifest's fields, each barcode field's number, and the message and line number
+  for a bad file
+- that respelling a whole delivery's barcodes leaves the report the same from end to end
 - printing the report as text or JSON, including the text's totals and its list of trusted cases
 - reading the command line, where `--help` also exits with 0
 
 Generated deliveries are compared with a slow model, down to the order of each list, and are run
-through the whole command. A script runs a million packs, which takes about a second and 300 MB.
+through the whole command. They're also written as barcodes, in random spellings, and compared with
+the model again. Scripts run a million packs. That takes one or two seconds and 330 MB in plain codes,
+and about four seconds and 850 MB as barcodes, with every pack scanned.
 
 Checked at run time: a few lookups and indexes, such as that of a declared pack's status. If one
 failed, the command would panic and exit with 101.
