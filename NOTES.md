@@ -2,7 +2,11 @@
 
 ## Open questions about the spec
 
-None.
+- **Which lot should `--totals` use for a pack that we scanned with two different lots?** The ticket
+  says "the lot that we scanned on it", as if there were one. The pack has to count once (rule 1),
+  and the order of the scans mustn't matter (rule 6). So it goes under the scanned lot that comes
+  first, character by character, even if the manifest agrees with another. It's a mismatch too, so
+  the delivery is held, and the report shows all its lots.
 
 ## Rules that must always hold
 
@@ -29,6 +33,10 @@ None.
 13. With `--good-until`, the short-dated packs are exactly those, declared or scanned, whose earliest
     date is before that day, or that have no date.
 14. Without `--gs1`, no code is read as a barcode, and the report says nothing of lots or dates.
+15. With `--totals`, each pack counts in exactly one row, under its own status. That's the row of its
+    product and of a lot that we scanned on it, or else the manifest's lot, or else no lot. So packs
+    of different products never share a row, and no row is all zeros.
+16. `--totals` changes nothing else in the report, nor the exit code. Without it, there are no totals.
 
 ## Other rules
 
