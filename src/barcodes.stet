@@ -177,6 +177,9 @@ fn pack_name(fields: [Field]) -> Code? {
   "(01){try value_of(fields, :product)}(21){try value_of(fields, :serial)}"
 }
 
+// The 14 digits of field 01, from a name that `parse_pack` gave.
+pub fn product_of(name: Code) -> Str { name[4..18] }
+
 fn container_name(fields: [Field]) -> Code? {
   if fields.any(field => field.key is :product | :serial) { return none }
   "(00){try value_of(fields, :container)}"

@@ -9,6 +9,7 @@ import ./codes { Code }
 import ./manifests { Manifest }
 import ./rules
 import ./scans { Scan }
+import ./totals { Total }
 import ./trust { Standing, Status, Verdict }
 
 pub data CaseSummary { pallet: Code?, standing: Standing, missing_packs: Int = 0 }
@@ -27,6 +28,7 @@ pub data Report {
   short_dated: List<ShortDated>?,
   possible_copies: List<PossibleCopy>,
   surprises: List<Surprise>,
+  totals: List<Total>?,  // none unless they were asked for
   cases: Map<Code, CaseSummary>,
   confirmed: List<Code>,
   inferred: List<Code>,
@@ -320,7 +322,13 @@ spec fn declared_packs_due(status: Status, manifest: Manifest, scans: [Scan]) ->
   manifest.case_of.keys().filter(serial => trust.due_status(manifest, scans, serial) == status)
 }
 
-pub fn build(manifest: Manifest, scans: [Scan], good_until: Date? = none) -> Report {
+// Only barcodes have products and lots, so plain codes get no totals.
+pub fn build(
+  manifest: Manifest,
+  scans: [Scan],
+  good_until: Date? = none,
+  with_totals: Bool = false,
+) -> Report {
   claim lists_exactly(result.confirmed, :confirmed, manifest, scans)
   claim lists_exactly(result.inferred, :inferred, manifest, scans)
   claim lists_exactly(result.missing, :missing, manifest, scans)
@@ -398,7 +406,7 @@ pub fn build(manifest: Manifest, scans: [Scan], good_until: Date? = none) -> Rep
     )
   }
 
-  report = Report {
+  var report = Report {
     cases_to_open: cases_to_open(cases, verdict.undeclared_unopened),
     cases_to_find: most_missing_first(
       cases,
@@ -409,11 +417,16 @@ pub fn build(manifest: Manifest, scans: [Scan], good_until: Date? = none) -> Rep
     short_dated: findings?.short_dated,
     possible_copies: find_possible_copies(scans, surprises),
     surprises,
+    totals: none,
     cases,
     confirmed: packs_with(verdict, :confirmed, declared),
     inferred: packs_with(verdict, :inferred, declared),
     missing: packs_with(verdict, :missing, declared),
     unexpected: ascending(packs_with(verdict, :unexpected, verdict.packs.keys())),
+  }
+
+  if with_totals and manifest.notation == :gs1 {
+    report.totals = totals.add_up(report, manifest, scans)
   }
 
   // Whatever comes first in one of these lists shows that the delivery isn't settled.
