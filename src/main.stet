@@ -20,7 +20,10 @@ data Options {
   as_json: Bool,          // print the report as JSON
   gs1: Bool,              // read every code as a GS1 barcode
   good_until: Date?,      // list the packs that expire before this day, or have no date
-} where gs1 or good_until is none, "--good-until needs --gs1"
+  totals: Bool,           // add up the packs by product and lot
+}
+  where gs1 or good_until is none, "--good-until needs --gs1",
+    gs1 or not totals, "--totals needs --gs1"
 
 Options is cli.Cli {
   manifest as "MANIFEST",
@@ -96,31 +99,32 @@ fn read_all_scans(files: [cli.File], manifest: Manifest) -> List<Scan> {
 // Returns whether the delivery is settled.
 fn run(options: Options) -> Bool {
   // The report is built from the manifest that was named, and from the rows of all the scan files.
-  claim before reports.build(declared, _, _) {
+  claim before reports.build(declared, _, _, _) {
     any read_manifest(file, _) returned found {
       identical(file, options.manifest) and identical(found, declared)
     }
   }
 
-  claim before reports.build(_, scanned, _) {
+  claim before reports.build(_, scanned, _, _) {
     any read_all_scans(files, _) returned found {
       identical(files, options.scan_files) and found == scanned
     }
   }
 
   // Every file is read as barcodes with --gs1, and none is without it.
-  claim before reports.build(declared, _, _) { (declared.notation == :gs1) == options.gs1 }
+  claim before reports.build(declared, _, _, _) { (declared.notation == :gs1) == options.gs1 }
   claim before read_all_scans(_, declared) { (declared.notation == :gs1) == options.gs1 }
 
-  claim before reports.build(declared, scanned, _) {
+  claim before reports.build(declared, scanned, _, _) {
     every scan in scanned { scan.fits(declared) }
   }
 
-  claim before reports.build(declared, _, _) { declared.case_of.size > 0 }
-  claim before reports.build(_, _, day) { day == options.good_until }
+  claim before reports.build(declared, _, _, _) { declared.case_of.size > 0 }
+  claim before reports.build(_, _, day, _) { day == options.good_until }
+  claim before reports.build(_, _, _, with_totals) { with_totals == options.totals }
   claim reports.build.calls.size <= 1
   claim if succeeds {
-    any reports.build(declared, scanned, _) returned _ {
+    any reports.build(declared, scanned, _, _) returned _ {
       result == rules.is_settled(declared, scanned, options.good_until)
     }
   }
@@ -128,7 +132,8 @@ fn run(options: Options) -> Bool {
   claim if succeeds { io.write_stdout returned _ }
 
   manifest = read_manifest(options.manifest, if options.gs1 { :gs1 } else { :plain })
-  report = reports.build(manifest, read_all_scans(options.scan_files, manifest), options.good_until)
+  all_scans = read_all_scans(options.scan_files, manifest)
+  report = reports.build(manifest, all_scans, options.good_until, options.totals)
   output = if options.as_json {
     "{json.encode(report)}\n"
   } else {

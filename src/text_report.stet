@@ -5,6 +5,7 @@ import ./batches { Mismatch, ShortDated }
 import ./codes { Code }
 import ./manifests { Manifest }
 import ./reports { PossibleCopy, Report, Surprise }
+import ./totals { Total }
 import ./trust { Standing }
 
 table describe(standing: Standing) -> Str {
@@ -51,6 +52,17 @@ fn surprise_row(surprise: Surprise) -> List<Text> {
     surprise.serial,
     declared_cell(surprise.declared_in),
     if surprise.found_in is some(label) { "found in {label}" } else { "found loose" },
+  ]
+}
+
+fn total_row(total: Total) -> List<Text> {
+  [
+    total.product,
+    if total.lot is some(lot) { "lot {lot}" } else { "no lot" },
+    "{total.confirmed} confirmed",
+    "{total.inferred} inferred",
+    "{total.missing} missing",
+    "{total.unexpected} unexpected",
   ]
 }
 
@@ -108,6 +120,7 @@ pub fn render(report: Report, manifest: Manifest) -> Text {
     section("Short-dated packs", report.short_dated else [], short_dated_row),
     section("Possible copies", report.possible_copies, copy_row),
     section("Surprises", report.surprises, surprise_row),
+    section("Totals by product and lot", report.totals else [], total_row),
     section("Trusted cases", trusted, label => case_row(report, label)),
     section("Unexpected packs", report.unexpected, serial => [serial]),
     section("Missing packs", report.missing, serial => missing_row(report, manifest, serial)),
