@@ -1,5 +1,5 @@
-// Writes the slow model's deliveries as barcodes, and works out their mismatches and short dates
-// from the ticket's words.
+// Writes the slow model's deliveries as barcodes, and works out their mismatches, short dates and
+// totals from the tickets' words.
 import json
 import time { Date }
 import ./manifests
@@ -10,6 +10,7 @@ import ./spellings { spell }
 
 // Each is in ascending order. June's last day can be written in two ways.
 const lots: List<Text> = ["L10", "L8", "l8"]
+const products: List<Text> = ["04006381333931", "05012345678900", "15012345678907"]
 const days: List<Text> = ["2027-06-29", "2027-06-30", "2027-07-01", "2028-01-01"]
 
 const expiries: List<(Text, Text)> = [
@@ -37,10 +38,7 @@ data Printed {
 // The names sort as the model's codes do. Packs share their products, and also their serials.
 fn pack_fields(serial: Serial) -> List<(Str, Text)> {
   number = Int(serial.name[1]) - '0'
-  [
-    ("01", ["04006381333931", "05012345678900", "15012345678907"][number / 3]),
-    ("21", ["A1", "A110L8", "a1"][number % 3]),
-  ]
+  [("01", products[number / 3]), ("21", ["A1", "A110L8", "a1"][number % 3])]
 }
 
 fn label_fields(label: Label) -> List<(Str, Text)> {
@@ -62,7 +60,7 @@ fn Print.barcode(self, take fields: List<(Str, Text)>, edit seed: u64) -> Text {
   spell(fields, seed)
 }
 
-fn Printed.report(self, first_seed: u64) -> Report {
+fn Printed.report(self, first_seed: u64, with_totals: Bool = false) -> Report {
   var listing = @delivery.listing(), rows = "scan,code,found_in\n", seed = first_seed
   for label in Label.all {
     code = @on_labels.barcode(label_fields(label), edit seed)
@@ -94,9 +92,10 @@ fn Printed.report(self, first_seed: u64) -> Report {
 
   manifest = manifests.parse(listing, :gs1)
   good_until = if @good_until is some(at) { Date.parse(days[at]) } else { none }
-  reports.build(manifest, scans.parse(rows, manifest), good_until)
+  reports.build(manifest, scans.parse(rows, manifest), good_until, with_totals)
 }
 
+// The manifest's comes first, and then those of the scans.
 fn Printed.prints_of(self, serial: Serial) -> List<Print> {
   var prints: List<Print> = [@declared.get(Int(serial)) else Print {}]
   for at, step in @delivery.steps {
@@ -151,6 +150,30 @@ fn Printed.short_dated(self) -> List<Text> {
     })
 }
 
+fn Printed.booked_lot(self, serial: Serial) -> Text? {
+  prints = @prints_of(serial)
+  at = try (prints[1..].filter_map(print => print.lot).min() else prints[0].lot)
+  lots[at]
+}
+
+fn Printed.total(self, product: Text, lot: Text?) -> Text? {
+  packs =
+    @packs().filter(serial => pack_fields(serial)[0].1 == product and @booked_lot(serial) == lot)
+  if packs.is_empty() { return none }
+  var entry = "\{\"product\":\"{product}\""
+  if lot is some(text) { entry.add(",\"lot\":\"{text}\"") }
+  for status in ["confirmed", "inferred", "missing", "unexpected"] {
+    entry.add(",\"{status}\":{packs.count(serial => @delivery.status(serial) == status)}")
+  }
+
+  entry + "}"
+}
+
+fn Printed.totals(self) -> List<Text> {
+  choices: List<Text?> = lots.map(lot => some(lot)) + [none]
+  products.flat_map(product => choices.filter_map(lot => @total(product, lot)))
+}
+
 // The report on the same delivery in plain codes, with each code's name, and the two new lists.
 fn Printed.expected_json(self) -> Text {
   var text = json.encode(@delivery.report())
@@ -171,6 +194,13 @@ test "in any spelling, barcodes add the model's two lists, and change nothing el
   seed: u64,
 ) {
   expect json.encode(printed.report(seed)) == printed.expected_json()
+}
+
+test "the totals are the model's, and change nothing else" (printed: Printed, seed: u64) {
+  report = printed.report(seed, with_totals: true)
+  list = "\"totals\":[{printed.totals().join(",")}]"
+  expect json.encode(report) == printed.expected_json().replace(`"cases":`, "{list},\"cases\":")
+  expect report.is_settled() == printed.report(seed).is_settled()
 }
 
 // Every case is opened and every pack is in its own, so only lots and dates are left in doubt.

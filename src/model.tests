@@ -50,7 +50,7 @@ fn Delivery.is_trusted(self, label: Label) -> Bool {
   @steps.has(:sealed(label)) or (@pallet(label) is some(pallet) and @is_trusted(pallet))
 }
 
-fn Delivery.status(self, serial: Serial) -> Str {
+pub fn Delivery.status(self, serial: Serial) -> Str {
   home = @home(serial) else return if @was_scanned(serial) { "unexpected" } else { "absent" }
   if @was_scanned(serial) {
     "confirmed"

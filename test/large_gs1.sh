@@ -43,6 +43,17 @@ expect_exit() {
 expect_exit 0 "$PROGRAM" --gs1 --good-until 2027-07-31 manifest.json scans.csv > settled
 [ "$(head -n 1 settled)" = "Packs: 1000000 confirmed, 0 inferred, 0 missing, 0 unexpected" ]
 
+# The totals are one more section, with a row for each pallet's lot.
+expect_exit 0 "$PROGRAM" --gs1 --good-until 2027-07-31 --totals manifest.json scans.csv > totalled
+[ "$(grep -c '  10000 confirmed  0 inferred  0 missing  0 unexpected$' totalled)" -eq 100 ]
+sed '/^Totals by product and lot (100)$/,/^$/d' totalled | cmp - settled
+
+# Every pack is scanned with a lot of its own, so there are a million rows.
+sed 's/10L[0-9]*\(.21S\([0-9]*\)\)/10M\2\1/' scans.csv > own_lots.csv
+expect_exit 1 "$PROGRAM" --gs1 --totals manifest.json own_lots.csv > totalled
+grep -qx 'Totals by product and lot (1000000)' totalled
+[ "$(grep -c '  lot M[0-9]* *1 confirmed  0 inferred  0 missing  0 unexpected$' totalled)" -eq 1000000 ]
+
 # Every pack has another date than was declared, and one undeclared pack has 200,000 lots.
 sed 's/17270731/17270630/' scans.csv > older.csv
 awk 'BEGIN {
