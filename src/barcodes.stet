@@ -178,7 +178,11 @@ fn pack_name(fields: [Field]) -> Code? {
 }
 
 // The 14 digits of field 01, from a name that `parse_pack` gave.
-pub fn product_of(name: Code) -> Str { name[4..18] }
+pub fn product_of(name: Code) -> Str {
+  claim is_of_product(name, result)
+
+  name[4..18]
+}
 
 fn container_name(fields: [Field]) -> Code? {
   if fields.any(field => field.key is :product | :serial) { return none }

@@ -139,6 +139,16 @@ pub proof fn different_packs_have_different_names(
   }
 }
 
+pub spec fn is_of_product(name: [u8], product: [u8]) -> Bool { name.slice(4, 18) == product }
+
+// So a pack's name tells its product, which is its field 01 and nothing else.
+pub proof fn a_name_has_its_product(text: Str, fields: [Field], field: Field, product: Text) {
+  require spells(text, fields), fields.has(field), field.key == :product
+  claim if parse_pack(text) returns pack {
+    is_of_product(pack.name, product) == (product == field.value)
+  }
+}
+
 // The rest is for the reader's loop. Unlike a List, this has no limit on its size.
 spec data Later { fields: List<Field> }
 

@@ -364,6 +364,9 @@ pub fn build(
     batches.are_the_short_dated(list, manifest, scans, good_until)
   }
 
+  claim (result.totals is not none) == (with_totals and manifest.notation == :gs1)
+  claim if result.totals is some(list) { totals.are_the_totals(list, result, manifest, scans) }
+
   claim are_the_copies(result.possible_copies, scans)
   claim are_the_surprises(result.surprises, manifest, scans)
   claim result.is_settled() == rules.is_settled(manifest, scans, good_until)
@@ -472,11 +475,12 @@ pub proof fn settling_vouches_for_each_unseen_pack(
   manifest: Manifest,
   scans: [Scan],
   good_until: Date?,
+  with_totals: Bool,
   unseen: Code,
   label: Code,
 ) {
   require manifest.case_of.get(unseen) == label, not rules.was_scanned(scans, unseen)
-  claim if build(manifest, scans, good_until) returns report and report.is_settled() {
+  claim if build(manifest, scans, good_until, with_totals) returns report and report.is_settled() {
     not scans.has(:opened(label))
       and (every scan in scans {
         if scan is :pack(serial, found_in, _) {
@@ -494,10 +498,13 @@ pub proof fn an_undeclared_pack_never_settles(
   manifest: Manifest,
   scans: [Scan],
   good_until: Date?,
+  with_totals: Bool,
   scan: Scan,
 ) {
   require scans.has(scan), scan is :pack(serial, _, _) and not manifest.case_of.has(serial)
-  claim if build(manifest, scans, good_until) returns report { not report.is_settled() }
+  claim if build(manifest, scans, good_until, with_totals) returns report {
+    not report.is_settled()
+  }
 }
 
 // The harm: the pharmacy is told that it's done, while two of its packs may bear one serial number.
@@ -505,12 +512,15 @@ pub proof fn a_pack_in_two_places_never_settles(
   manifest: Manifest,
   scans: [Scan],
   good_until: Date?,
+  with_totals: Bool,
   serial: Code,
   here: Code?,
   there: Code?,
 ) {
   require rules.was_found(scans, serial, here), rules.was_found(scans, serial, there), here != there
-  claim if build(manifest, scans, good_until) returns report { not report.is_settled() }
+  claim if build(manifest, scans, good_until, with_totals) returns report {
+    not report.is_settled()
+  }
 }
 
 // The harm: the pharmacy is told that it's done, while a pack's barcode contradicts the supplier or
@@ -519,6 +529,7 @@ pub proof fn a_contradicted_barcode_never_settles(
   manifest: Manifest,
   scans: [Scan],
   good_until: Date?,
+  with_totals: Bool,
   serial: Code,
   here: Code?,
   there: Code?,
@@ -527,7 +538,7 @@ pub proof fn a_contradicted_barcode_never_settles(
 ) {
   require manifest.notation == :gs1, scans.has(:pack(serial, here, seen))
   require manifest.batch_of.get(serial) == other or scans.has(:pack(serial, there, other))
-  claim if build(manifest, scans, good_until) returns report and report.is_settled() {
+  claim if build(manifest, scans, good_until, with_totals) returns report and report.is_settled() {
     (seen.lot is none or other.lot is none or seen.lot == other.lot)
       and (seen.expiry is none or other.expiry is none or seen.expiry == other.expiry)
   }
@@ -545,11 +556,12 @@ pub proof fn settling_vouches_for_each_unseen_date(
   manifest: Manifest,
   scans: [Scan],
   good_until: Date,
+  with_totals: Bool,
   unseen: Code,
 ) {
   require manifest.notation == :gs1, manifest.case_of.has(unseen)
   require not rules.was_scanned(scans, unseen)
-  claim if build(manifest, scans, good_until) returns report and report.is_settled() {
+  claim if build(manifest, scans, good_until, with_totals) returns report and report.is_settled() {
     manifest.batch_of.get(unseen) is some(batch)
       and batch.expiry is some(date)
       and date >= good_until
@@ -562,44 +574,35 @@ pub proof fn repeats_and_order_change_no_report(
   scans: [Scan],
   others: [Scan],
   good_until: Date?,
+  with_totals: Bool,
 ) {
   require every scan in scans { others.has(scan) }
   require every scan in others { scans.has(scan) }
-  claim if build(manifest, scans, good_until) returns one {
-    if build(manifest, others, good_until) returns other {
+  claim if build(manifest, scans, good_until, with_totals) returns one {
+    if build(manifest, others, good_until, with_totals) returns other {
       one == other and one.cases.keys() == other.cases.keys()
     }
   }
 
-  rules.only_the_set_of_scans_counts(manifest, scans, others)
-  same_packs_are_due(manifest, scans, others)
-  if build(manifest, scans, good_until) returns one {
-    if build(manifest, others, good_until) returns other {
-      // Without this and the next step, the proof needs a long search.
-      prove every label: Code {
-        trust.due_standing(manifest, scans, label) == trust.due_standing(manifest, others, label)
+  same_but_for_totals(manifest, scans, others, good_until, with_totals, with_totals)
+  if build(manifest, scans, good_until, with_totals) returns one {
+    if build(manifest, others, good_until, with_totals) returns other {
+      if one.totals is some(these) and other.totals is some(those) {
+        totals.same_totals(these, those, one, other, manifest, scans, others)
       }
-
-      prove every label: Code { one.cases.has(label) == other.cases.has(label) }
-      same_cases(one.cases, other.cases)
-      one_urgent_order(one.cases_to_open, other.cases_to_open, one.cases)
-      one_urgent_order(one.cases_to_find, other.cases_to_find, one.cases)
-      one_ascending_order(one.undeclared_labels, other.undeclared_labels)
-      prove every serial: Code {
-        times_in(one.unexpected, serial) == times_in(other.unexpected, serial)
-      }
-
-      one_ascending_order(one.unexpected, other.unexpected)
-      if one.mismatches is some(these) and other.mismatches is some(those) {
-        batches.same_mismatches(these, those, manifest, scans, others)
-      }
-
-      if one.short_dated is some(these) and other.short_dated is some(those) {
-        batches.same_short_dated(these, those, manifest, scans, others, good_until)
-      }
-
-      same_copies(one.possible_copies, other.possible_copies, scans, others)
-      same_surprises(one.surprises, other.surprises, manifest, scans, others)
     }
   }
+}
+
+// Asking for the totals changes nothing else in the report, nor whether it's settled.
+pub proof fn totals_change_nothing_else(manifest: Manifest, scans: [Scan], good_until: Date?) {
+  claim if build(manifest, scans, good_until, false) returns without {
+    if build(manifest, scans, good_until, true) returns totalled {
+      without == (Report { ..totalled, totals: none })
+        and without.cases.keys() == totalled.cases.keys()
+        and without.is_settled() == totalled.is_settled()
+    }
+  }
+
+  same_but_for_totals(manifest, scans, scans, good_until, false, true)
 }

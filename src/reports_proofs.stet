@@ -1,6 +1,55 @@
 // Lemmas for the claims on `build`. Most show that those leave room for just one report.
 part of reports
 
+proof fn same_but_for_totals(
+  manifest: Manifest,
+  scans: [Scan],
+  others: [Scan],
+  good_until: Date?,
+  with_totals: Bool,
+  other_with_totals: Bool,
+) {
+  require every scan in scans { others.has(scan) }
+  require every scan in others { scans.has(scan) }
+  claim if build(manifest, scans, good_until, with_totals) returns one {
+    if build(manifest, others, good_until, other_with_totals) returns other {
+      one == (Report { ..other, totals: one.totals }) and one.cases.keys() == other.cases.keys()
+    }
+  }
+
+  rules.only_the_set_of_scans_counts(manifest, scans, others)
+  same_packs_are_due(manifest, scans, others)
+  if build(manifest, scans, good_until, with_totals) returns one {
+    if build(manifest, others, good_until, other_with_totals) returns other {
+      // Without this and the next step, the proof needs a long search.
+      prove every label: Code {
+        trust.due_standing(manifest, scans, label) == trust.due_standing(manifest, others, label)
+      }
+
+      prove every label: Code { one.cases.has(label) == other.cases.has(label) }
+      same_cases(one.cases, other.cases)
+      one_urgent_order(one.cases_to_open, other.cases_to_open, one.cases)
+      one_urgent_order(one.cases_to_find, other.cases_to_find, one.cases)
+      one_ascending_order(one.undeclared_labels, other.undeclared_labels)
+      prove every serial: Code {
+        times_in(one.unexpected, serial) == times_in(other.unexpected, serial)
+      }
+
+      one_ascending_order(one.unexpected, other.unexpected)
+      if one.mismatches is some(these) and other.mismatches is some(those) {
+        batches.same_mismatches(these, those, manifest, scans, others)
+      }
+
+      if one.short_dated is some(these) and other.short_dated is some(those) {
+        batches.same_short_dated(these, those, manifest, scans, others, good_until)
+      }
+
+      same_copies(one.possible_copies, other.possible_copies, scans, others)
+      same_surprises(one.surprises, other.surprises, manifest, scans, others)
+    }
+  }
+}
+
 proof fn same_packs_are_due(manifest: Manifest, scans: [Scan], others: [Scan]) {
   require every scan in scans { others.has(scan) }
   require every scan in others { scans.has(scan) }

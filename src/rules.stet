@@ -133,6 +133,21 @@ pub spec fn is_short_dated(
       or any date: Date { has_date(manifest, scans, serial, date) and date < day })
 }
 
+pub spec fn was_scanned_with(scans: [Scan], serial: Code, lot: Text) -> Bool {
+  scans.any(scan => scan is :pack(scanned, _, batch) and scanned == serial and batch.lot == lot)
+}
+
+// The pack is totalled under the least lot that was scanned on it, or else under the manifest's.
+pub spec fn goes_under(manifest: Manifest, scans: [Scan], serial: Code, lot: Text?) -> Bool {
+  if every other: Text { not was_scanned_with(scans, serial, other) } {
+    return lot == manifest.batch_of.get(serial)?.lot
+  }
+
+  lot is some(least) and was_scanned_with(scans, serial, least) and every other: Text {
+    if was_scanned_with(scans, serial, other) { least <= other }
+  }
+}
+
 // Every declared pack and case is accounted for, nothing else has turned up, no pack has turned up
 // in two places, and no barcode's lot or date is in question.
 pub spec fn is_settled(manifest: Manifest, scans: [Scan], good_until: Date?) -> Bool {

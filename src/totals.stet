@@ -3,6 +3,7 @@ import ./barcodes
 import ./codes { Code }
 import ./manifests { Manifest }
 import ./reports { Report }
+import ./rules
 import ./scans { Scan }
 
 pub data Total {
@@ -17,10 +18,33 @@ pub data Total {
 // The packs that share a row.
 data Group { product: Text, lot: Text? }
 
+spec fn Group.holds(self, serial: Code, manifest: Manifest, scans: [Scan]) -> Bool {
+  barcodes.is_of_product(serial, @product) and rules.goes_under(manifest, scans, serial, @lot)
+}
+
+spec fn Group.count_in(self, serials: [Code], manifest: Manifest, scans: [Scan]) -> Int {
+  serials.count(serial => @holds(serial, manifest, scans))
+}
+
+spec fn are_the_least_lots(lots: Map<Code, Text>, scans: [Scan]) -> Bool {
+  (every serial, lot in lots { rules.was_scanned_with(scans, serial, lot) })
+    and every serial: Code {
+      every lot: Text {
+        if rules.was_scanned_with(scans, serial, lot) {
+          lots.get(serial) is some(least) and least <= lot
+        }
+      }
+    }
+}
+
 // If a pack was scanned with several lots, this has the least, so the scans' order doesn't matter.
 fn scanned_lots(scans: [Scan]) -> Map<Code, Text> {
+  claim are_the_least_lots(result, scans)
+
   var lots = Map<Code, Text>()
-  for scan in scans {
+  for at, scan in scans {
+    invariant are_the_least_lots(lots, scans[..at])
+
     :pack(serial, _, batch) = scan else continue
     lot = batch.lot else continue
     if lots.get(serial) is some(least) and least <= lot { continue }
@@ -31,10 +55,27 @@ fn scanned_lots(scans: [Scan]) -> Map<Code, Text> {
 }
 
 fn group_of(serial: Code, manifest: Manifest, scanned: Map<Code, Text>) -> Group {
+  claim every scans: List<Scan> {
+    if are_the_least_lots(scanned, scans) {
+      every group: Group { group.holds(serial, manifest, scans) == (group == result) }
+    }
+  }
+
   Group {
     product: barcodes.product_of(serial),
     lot: scanned.get(serial) else manifest.batch_of.get(serial)?.lot,
   }
+}
+
+spec fn are_the_counts(
+  counts: Map<Group, Int>,
+  serials: [Code],
+  manifest: Manifest,
+  scans: [Scan],
+) -> Bool {
+  (every group: Group {
+    (counts.get(group) else 0) == group.count_in(serials, manifest, scans)
+  }) and every _, count in counts { count > 0 }
 }
 
 fn count_by_group(
@@ -42,24 +83,78 @@ fn count_by_group(
   manifest: Manifest,
   scanned: Map<Code, Text>,
 ) -> Map<Group, Int> {
+  claim every scans: List<Scan> {
+    if are_the_least_lots(scanned, scans) { are_the_counts(result, serials, manifest, scans) }
+  }
+
   var counts = Map<Group, Int>()
-  for serial in serials {
+  for at, serial in serials {
+    invariant every scans: List<Scan> {
+      if are_the_least_lots(scanned, scans) {
+        are_the_counts(counts, serials[..at], manifest, scans)
+      }
+    }
+
     counts.get_or_insert(group_of(serial, manifest, scanned), 0) += 1
   }
 
   counts
 }
 
-// By product and then by lot, with a product's `no lot` last. No group is repeated.
+// By product and then by lot, with a product's `no lot` last.
+spec fn Group.goes_before(self, other: Group) -> Bool {
+  if @product != other.product { return @product < other.product }
+  earlier = @lot else return false
+  later = other.lot else return true
+  earlier < later
+}
+
 fn in_order(take groups: List<Group>) -> List<Group> {
+  claim every group: Group { result.has(group) == (old groups).has(group) }
+  claim result.strictly_sorted((one, other) => one.goes_before(other))
+
   groups.sort_by(
     group => (group.product[..], group.lot is none, group.lot.map(lot => lot[..]) else "")
   )
+  prove groups.sorted((one, other) => one.goes_before(other))
   groups.dedup()
+  prove groups.sorted((one, other) => one.goes_before(other))
+  prove every at in 1..groups.size { groups[at - 1].goes_before(groups[at]) }
   groups
 }
 
+spec fn Total.group(self) -> Group { Group { product: @product, lot: @lot } }
+
+spec fn Total.is_right(self, report: Report, manifest: Manifest, scans: [Scan]) -> Bool {
+  @confirmed == @group().count_in(report.confirmed, manifest, scans)
+    and @inferred == @group().count_in(report.inferred, manifest, scans)
+    and @missing == @group().count_in(report.missing, manifest, scans)
+    and @unexpected == @group().count_in(report.unexpected, manifest, scans)
+}
+
+spec fn Group.has_a_pack(self, report: Report, manifest: Manifest, scans: [Scan]) -> Bool {
+  @count_in(report.confirmed, manifest, scans) > 0
+    or @count_in(report.inferred, manifest, scans) > 0
+    or @count_in(report.missing, manifest, scans) > 0
+    or @count_in(report.unexpected, manifest, scans) > 0
+}
+
+pub spec fn are_the_totals(
+  list: [Total],
+  report: Report,
+  manifest: Manifest,
+  scans: [Scan],
+) -> Bool {
+  (every group: Group {
+    list.any(total => total.group() == group) == group.has_a_pack(report, manifest, scans)
+  })
+    and (every total in list { total.is_right(report, manifest, scans) })
+    and list.strictly_sorted((one, other) => one.group().goes_before(other.group()))
+}
+
 pub fn add_up(report: Report, manifest: Manifest, scans: [Scan]) -> List<Total> {
+  claim are_the_totals(result, report, manifest, scans)
+
   scanned = scanned_lots(scans)
   confirmed = count_by_group(report.confirmed, manifest, scanned)
   inferred = count_by_group(report.inferred, manifest, scanned)
@@ -74,4 +169,48 @@ pub fn add_up(report: Report, manifest: Manifest, scans: [Scan]) -> List<Total> 
     missing: missing.get(group) else 0,
     unexpected: unexpected.get(group) else 0,
   })
+}
+
+// The claim on `add_up` leaves room for just one answer, whatever the order of the scans.
+pub proof fn same_totals(
+  one: [Total],
+  other: [Total],
+  this: Report,
+  that: Report,
+  manifest: Manifest,
+  scans: [Scan],
+  others: [Scan],
+) {
+  require every scan in scans { others.has(scan) }
+  require every scan in others { scans.has(scan) }
+  require this.confirmed == that.confirmed, this.inferred == that.inferred
+  require this.missing == that.missing, this.unexpected == that.unexpected
+  require are_the_totals(one, this, manifest, scans), are_the_totals(other, that, manifest, others)
+  claim identical(one, other)
+
+  same_counts(this.confirmed, manifest, scans, others)
+  same_counts(this.inferred, manifest, scans, others)
+  same_counts(this.missing, manifest, scans, others)
+  same_counts(this.unexpected, manifest, scans, others)
+  same_members_sorted(one, other, (a, b) => a.group().goes_before(b.group()))
+}
+
+proof fn same_counts(serials: [Code], manifest: Manifest, scans: [Scan], others: [Scan]) {
+  require every scan in scans { others.has(scan) }
+  require every scan in others { scans.has(scan) }
+  claim every group: Group {
+    group.count_in(serials, manifest, scans) == group.count_in(serials, manifest, others)
+  } by {
+    prove every serial: Code {
+      every lot: Text {
+        rules.was_scanned_with(scans, serial, lot) == rules.was_scanned_with(others, serial, lot)
+      }
+    }
+
+    count_same(
+      serials,
+      serial => group.holds(serial, manifest, scans),
+      serial => group.holds(serial, manifest, others),
+    )
+  }
 }
