@@ -367,6 +367,9 @@ pub fn build(
   claim (result.totals is not none) == (with_totals and manifest.notation == :gs1)
   claim if result.totals is some(list) { totals.are_the_totals(list, result, manifest, scans) }
 
+  // The harm: a pack is booked in or claimed for twice, or not at all.
+  claim if result.totals is some(list) { totals.count_each_pack_once(list, result) }
+
   claim are_the_copies(result.possible_copies, scans)
   claim are_the_surprises(result.surprises, manifest, scans)
   claim result.is_settled() == rules.is_settled(manifest, scans, good_until)

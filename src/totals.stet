@@ -1,4 +1,6 @@
 // Adds up a report's packs by product and lot, which is how stock is booked in.
+part totals_proofs
+
 import ./barcodes
 import ./codes { Code }
 import ./manifests { Manifest }
@@ -67,6 +69,12 @@ fn group_of(serial: Code, manifest: Manifest, scanned: Map<Code, Text>) -> Group
   }
 }
 
+spec fn have_groups(serials: [Code], manifest: Manifest, scans: [Scan]) -> Bool {
+  every serial in serials {
+    any group: Group { group.holds(serial, manifest, scans) }
+  }
+}
+
 spec fn are_the_counts(
   counts: Map<Group, Int>,
   serials: [Code],
@@ -75,7 +83,9 @@ spec fn are_the_counts(
 ) -> Bool {
   (every group: Group {
     (counts.get(group) else 0) == group.count_in(serials, manifest, scans)
-  }) and every _, count in counts { count > 0 }
+  })
+    and (every _, count in counts { count > 0 })
+    and have_groups(serials, manifest, scans)
 }
 
 fn count_by_group(
@@ -152,8 +162,17 @@ pub spec fn are_the_totals(
     and list.strictly_sorted((one, other) => one.group().goes_before(other.group()))
 }
 
+// Each column adds up to the number of packs with its status.
+pub spec fn count_each_pack_once(list: [Total], report: Report) -> Bool {
+  list.sum(total => total.confirmed) == report.confirmed.size
+    and list.sum(total => total.inferred) == report.inferred.size
+    and list.sum(total => total.missing) == report.missing.size
+    and list.sum(total => total.unexpected) == report.unexpected.size
+}
+
 pub fn add_up(report: Report, manifest: Manifest, scans: [Scan]) -> List<Total> {
   claim are_the_totals(result, report, manifest, scans)
+  claim count_each_pack_once(result, report) by { columns_add_up(result, report, manifest, scans) }
 
   scanned = scanned_lots(scans)
   confirmed = count_by_group(report.confirmed, manifest, scanned)
@@ -169,48 +188,4 @@ pub fn add_up(report: Report, manifest: Manifest, scans: [Scan]) -> List<Total> 
     missing: missing.get(group) else 0,
     unexpected: unexpected.get(group) else 0,
   })
-}
-
-// The claim on `add_up` leaves room for just one answer, whatever the order of the scans.
-pub proof fn same_totals(
-  one: [Total],
-  other: [Total],
-  this: Report,
-  that: Report,
-  manifest: Manifest,
-  scans: [Scan],
-  others: [Scan],
-) {
-  require every scan in scans { others.has(scan) }
-  require every scan in others { scans.has(scan) }
-  require this.confirmed == that.confirmed, this.inferred == that.inferred
-  require this.missing == that.missing, this.unexpected == that.unexpected
-  require are_the_totals(one, this, manifest, scans), are_the_totals(other, that, manifest, others)
-  claim identical(one, other)
-
-  same_counts(this.confirmed, manifest, scans, others)
-  same_counts(this.inferred, manifest, scans, others)
-  same_counts(this.missing, manifest, scans, others)
-  same_counts(this.unexpected, manifest, scans, others)
-  same_members_sorted(one, other, (a, b) => a.group().goes_before(b.group()))
-}
-
-proof fn same_counts(serials: [Code], manifest: Manifest, scans: [Scan], others: [Scan]) {
-  require every scan in scans { others.has(scan) }
-  require every scan in others { scans.has(scan) }
-  claim every group: Group {
-    group.count_in(serials, manifest, scans) == group.count_in(serials, manifest, others)
-  } by {
-    prove every serial: Code {
-      every lot: Text {
-        rules.was_scanned_with(scans, serial, lot) == rules.was_scanned_with(others, serial, lot)
-      }
-    }
-
-    count_same(
-      serials,
-      serial => group.holds(serial, manifest, scans),
-      serial => group.holds(serial, manifest, others),
-    )
-  }
 }
