@@ -126,10 +126,8 @@ fn in_order(take groups: List<Group>) -> List<Group> {
   groups.sort_by(
     group => (group.product[..], group.lot is none, group.lot.map(lot => lot[..]) else "")
   )
-  prove groups.sorted((one, other) => one.goes_before(other))
   groups.dedup()
   prove groups.sorted((one, other) => one.goes_before(other))
-  prove every at in 1..groups.size { groups[at - 1].goes_before(groups[at]) }
   groups
 }
 

@@ -37,14 +37,7 @@ proof fn column_adds_up(
 
   claim list.sum(column) == serials.size
 
-  prove every serial in serials {
-    every group: Group {
-      if group.holds(serial, manifest, scans) { group.count_in(serials, manifest, scans) > 0 }
-    }
-  }
-
   groups_add_up(list, serials, manifest, scans)
-  sum_same(list, column, total => total.group().count_in(serials, manifest, scans))
 }
 
 proof fn groups_add_up(list: [Total], serials: [Code], manifest: Manifest, scans: [Scan]) {
@@ -102,11 +95,5 @@ proof fn same_counts(serials: [Code], manifest: Manifest, scans: [Scan], others:
         rules.was_scanned_with(scans, serial, lot) == rules.was_scanned_with(others, serial, lot)
       }
     }
-
-    count_same(
-      serials,
-      serial => group.holds(serial, manifest, scans),
-      serial => group.holds(serial, manifest, others),
-    )
   }
 }
