@@ -132,6 +132,26 @@ where there's none. `possible_copies` is always there, and each entry has all th
 three fields, as in `{"serial":"…","lots":["L7","L8"],"dates":["2027-07-31"]}`. A short-dated pack is
 `{"serial":"…","declared_in":"…","date":"2027-05-31"}`, with its earliest date, less what it lacks.
 
+## Totals
+
+With `--totals`, which needs `--gs1`, the report also counts the packs of each product and lot. It
+changes nothing else, nor the exit code.
+
+    Totals by product and lot (3)
+      04006381333931  lot B2  0 confirmed   3 inferred  0 missing  0 unexpected
+      05012345678900  lot L7  10 confirmed  2 inferred  1 missing  0 unexpected
+      05012345678900  no lot  0 confirmed   0 inferred  0 missing  1 unexpected
+
+A pack's product is its field 01. It goes under the lot that was scanned on it, or else the one that
+the manifest gives it, or else `no lot`. If it was scanned with several lots, it's a mismatch, and
+counts once, under the one that sorts first. Labels' lots and all dates make no difference. Rows go
+by product and then by lot, character by character, with a product's `no lot` last. No row is all
+zeros.
+
+In JSON, `totals` is there only with `--totals`. `lot` is left out where there's none.
+
+    {"product":"05012345678900","lot":"L7","confirmed":10,"inferred":2,"missing":1,"unexpected":0}
+
 ## What's proved, and what's tested
 
 Proved, for every run that gets as far as a report:
@@ -153,6 +173,10 @@ Proved, for every run that gets as far as a report:
 - **The mismatches and short-dated packs are exactly those defined above,** scanned or not. A mismatch
   has all of its lots and dates, and a short-dated pack its declared case and earliest date. Without
   `--gs1`, no code is read as a barcode, and the report has neither list.
+- **The totals are exactly those defined above,** in that order, with one row for each product and
+  lot that has a pack. A row counts only packs of its own product, and each column adds up to the
+  number of packs with that status. There are totals only with `--totals`, which changes nothing
+  else in the report's contents, nor whether the delivery is settled.
 - **The rest of the report follows the rules above.** That covers the cases to open and to find, the
   undeclared labels, the surprises, and each case's pallet, standing and number of missing packs.
 - **Each list is in order, with no repeats.** Declared packs and cases keep the supplier's order,
@@ -181,13 +205,15 @@ Only tested:
 - the names of the manifest's fields, each barcode field's number, and the message and line number
   for a bad file
 - that respelling a whole delivery's barcodes leaves the report the same from end to end
-- printing the report as text or JSON, including the text's totals and its list of trusted cases
-- reading the command line, where `--help` also exits with 0
+- printing the report as text or JSON, including the text's first line and its list of trusted cases
+- reading the command line, where `--help` also exits with 0, and refusing `--totals` or
+  `--good-until` without `--gs1`
 
 Generated deliveries are compared with a slow model, down to the order of each list, and are run
 through the whole command. They're also written as barcodes, in random spellings, and compared with
 the model again. Scripts run a million packs. That takes one or two seconds and 330 MB in plain codes,
-and about four seconds and 850 MB as barcodes, with every pack scanned.
+and about four seconds and 850 MB as barcodes, with every pack scanned. `--totals` adds under a
+second to that, or up to two if each pack has a lot of its own.
 
-Checked at run time: a few lookups and indexes, such as that of a declared pack's status. If one
-failed, the command would panic and exit with 101.
+Checked at run time: a few lookups and indexes, such as that of a declared pack's status, or of the
+product in a pack's name. If one failed, the command would panic and exit with 101.
