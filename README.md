@@ -78,8 +78,8 @@ and then each field's number and value. A raw value of varying length runs to th
 
 **A dropped separator can't always be noticed.** Without it, serial `A1` and lot `L7` read as the
 serial `A110L7`. That's another pack, so it's unexpected, while the real A1's case keeps its trust.
-A lot can swallow a date in the same way. Check that your scanner and your spreadsheet keep
-character 29.
+A lot can swallow a date in the same way, and then an expired pack can pass on the manifest's date,
+with exit code 0. Check that your scanner and your spreadsheet keep character 29.
 
 A pack has 01 and 21, without 00. A label is like that, or has 00 and neither of those. These fields
 alone give its *name*, `(01)…(21)…` or `(00)…`, which every rule, order and report uses. So one serial
@@ -154,13 +154,14 @@ In JSON, `totals` is there only with `--totals`. `lot` is left out where there's
 
 ## What's proved, and what's tested
 
-Proved, for every run that gets as far as a report:
+Proved:
 
 - **Nothing in the files is lost.** Each pack in the manifest is kept in its own case, and each case
-  on its own pallet. Each line below a scan file's header is empty, or is a whole row that counts as
-  the scan that it says. Nothing is added. No code is blank or declared twice, and no declared label
-  is scanned as a pack, or the reverse. The manifest has at least one pack. With `--gs1`, each code
-  is kept by its name, and each pack with the lot and date that its barcode gives.
+  on its own pallet. Each line below a scan file's header is empty, or is read as one scan, just as
+  it's written. Nothing is added. With `--gs1`, each code is kept by its name, and each pack with the
+  lot and date that its barcode gives.
+- **These mistakes always stop the report:** a blank code, a code that's declared twice, a manifest
+  with no packs, and a declared label that's scanned as a pack, or the reverse.
 - **A barcode is accepted exactly when it's valid,** as described above, and gets the name, lot and
   date that its fields give. So the same fields read alike in every order and spelling, and the
   report is built from nothing else of a barcode. Packs that differ in product or serial never get
@@ -180,24 +181,25 @@ Proved, for every run that gets as far as a report:
 - **The rest of the report follows the rules above.** That covers the cases to open and to find, the
   undeclared labels, the surprises, and each case's pallet, standing and number of missing packs.
 - **Each list is in order, with no repeats.** Declared packs and cases keep the supplier's order,
-  except that those to open or find have the most missing packs first. Unexpected packs, undeclared
-  labels, mismatches, short-dated packs, possible copies and surprises go by their codes. Lots and
-  dates ascend.
-- **Scanning something again in the same place, or in another order, changes nothing in the
-  report,** not even the order of a list.
+  with those on pallets first. The cases to open or find have the most missing packs first.
+  Unexpected packs, undeclared labels, mismatches, short-dated packs, possible copies and surprises
+  go by their codes. Lots and dates ascend.
+- **Repeating a scan, or reordering the scans, changes nothing in the report,** not even the order of
+  a list. A pack's scan is a repeat only if it gives the same place, lot and date.
 - **Exit code 0 means settled.** Once the report is written, the code is 0 if every declared pack was
   scanned or is in a trusted case, every declared case was opened or is trusted, nothing undeclared
   was scanned, no serial number was scanned in two places, and no pack is a mismatch or short-dated.
-  Otherwise it's 1. So after a 0, each pack that nobody scanned is in an unopened case that was seen
-  sealed, by its own label or its pallet's, and no pack of that case was scanned anywhere. With
-  `--good-until`, the supplier also gave it a date no earlier than that day. If reading a file or
-  writing the report fails, the code is 2.
+  Otherwise it's 1. If reading a file or writing the report fails, it's 2.
+- **After a 0, each pack that nobody scanned was declared in an unopened case that was seen sealed,**
+  by its own label or its pallet's. No pack of that case was scanned anywhere. With `--good-until`,
+  the manifest also gives the pack a date no earlier than that day.
 
-The proofs rely on Stet's libraries to read files and to parse JSON, CSV, dates and spaces. They stop at the
-report's contents, before it's printed, and say nothing of a run that panics or runs out of memory.
-They can't tell whether the scans are true, whether staff recorded a pack's `found_in`, or whether a
-scan file has lost its last lines. Two packs with one serial number that are found in the same
-place, or both loose, look like one pack that was scanned twice.
+The proofs rely on Stet's libraries to read files, to parse JSON, CSV and dates, and to trim spaces.
+They stop at the report's contents, before it's printed, and say nothing of a run that panics or
+runs out of memory. They can't tell whether the files are true, whether a barcode has lost a
+separator, whether staff recorded a pack's `found_in`, or whether a scan file has lost its end. Two
+packs with one serial number that are found in the same place, or both loose, look like one pack
+that was scanned twice.
 
 Only tested:
 
