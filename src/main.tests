@@ -373,3 +373,40 @@ test "repeated scans and other surprises don't hold a delivery" with scenarios {
     expect run_command("--json m.json s.csv") == CommandResult { exit_code: 0, stdout }
   })
 }
+
+const three_pallets = `{"pallets": [{"label": "P1", "cases": [`
+  + `{"label": "C1", "packs": ["S11"]}, {"label": "C2", "packs": ["S21"]}]},`
+  + `{"label": "P2", "cases": [{"label": "C3", "packs": ["S31"]}]},`
+  + `{"label": "P3", "cases": [{"label": "C4", "packs": ["S41"]},`
+  + `{"label": "C5", "packs": ["S51"]}]}]}`
+
+test "a case on the wrong pallet costs both pallets their trust, and one on its own costs none"
+    with scenarios {
+  stdout = """
+    Packs: 0 confirmed, 3 inferred, 2 missing, 0 unexpected
+
+    Cases to find and scan (2)
+      C2  on P1  1 missing  its pallet is no longer trusted
+      C3  on P2  1 missing  its pallet is no longer trusted
+
+    Trusted cases (3)
+      C1  on P1  0 missing  seen sealed
+      C4  on P3  0 missing  seen sealed
+      C5  on P3  0 missing  on a sealed pallet
+
+    Missing packs (2)
+      S21  declared in C2  (case: its pallet is no longer trusted)
+      S31  declared in C3  (case: its pallet is no longer trusted)
+
+    Inferred packs (3)
+      S11  declared in C1
+      S41  declared in C4
+      S51  declared in C5
+
+    """
+  with_example(() => {
+    write_file("m.json", three_pallets)
+    write_file("s.csv", header + "sealed,P1,\nsealed,P2,\nsealed,P3,\nsealed,C1,P2\nsealed,C4,P3\n")
+    expect run_command("m.json s.csv") == CommandResult { exit_code: 1, stdout }
+  })
+}
