@@ -12,7 +12,16 @@ pub type Label = b | c | a | q | p | z | y
 pub type Serial = s3 | s1 | s5 | s2 | s4 | s6 | s0
 pub type CaseLabel = Label where it is :a | :b | :c
 pub type PalletLabel = Label where it is :p | :q
-pub type Step = sealed(Label) | opened(Label) | in_its_case(Serial) | found(Serial, Label?)
+pub type CaseOrUndeclared = Label where it is not :p | :q
+pub type PalletOrUndeclared = Label where it is not :a | :b | :c
+
+pub type Step =
+  | sealed(Label)
+  | opened(Label)
+  | sealed_on(CaseOrUndeclared, PalletOrUndeclared)
+  | opened_on(CaseOrUndeclared, PalletOrUndeclared)
+  | in_its_case(Serial)
+  | found(Serial, Label?)
 
 pub data Delivery { homes: [CaseLabel; 5], pallets: [PalletLabel?; 3], steps: List<Step> }
 
@@ -27,7 +36,7 @@ fn Delivery.sightings(self) -> List<(Serial, Label?)> {
   @steps.filter_map(step => match step {
     :in_its_case(serial) => some((serial, @home(serial)))
     :found(serial, place) => some((serial, place))
-    :sealed(_) | :opened(_) => none
+    :sealed(_) | :opened(_) | :sealed_on(_, _) | :opened_on(_, _) => none
   })
 }
 
@@ -35,8 +44,28 @@ pub fn Delivery.was_scanned(self, serial: Serial) -> Bool {
   @sightings().any(((scanned, _)) => scanned == serial)
 }
 
+fn Delivery.is_sealed(self, label: Label) -> Bool {
+  @steps.has(:sealed(label)) or @steps.any(step => step is :sealed_on(case, _) and case == label)
+}
+
+// For each case that was found off its own pallet, where it was found and where it was declared.
+fn Delivery.disturbed_pallets(self) -> List<Label> {
+  var pallets = List<Label>()
+  for step in @steps {
+    if step is :sealed_on(case, pallet) | :opened_on(case, pallet) and @pallet(case) != pallet {
+      pallets.push(pallet)
+      if @pallet(case) is some(own) { pallets.push(own) }
+    }
+  }
+
+  pallets
+}
+
 fn Delivery.is_open(self, label: Label) -> Bool {
-  @steps.has(:opened(label)) or @sightings().any(((_, place)) => place == label)
+  @steps.has(:opened(label))
+    or @steps.any(step => step is :opened_on(case, _) and case == label)
+    or @sightings().any(((_, place)) => place == label)
+    or @disturbed_pallets().has(label)
 }
 
 fn Delivery.has_stray(self, label: Label) -> Bool {
@@ -47,7 +76,7 @@ fn Delivery.has_stray(self, label: Label) -> Bool {
 
 fn Delivery.is_trusted(self, label: Label) -> Bool {
   if @is_open(label) or @has_stray(label) { return false }
-  @steps.has(:sealed(label)) or (@pallet(label) is some(pallet) and @is_trusted(pallet))
+  @is_sealed(label) or (@pallet(label) is some(pallet) and @is_trusted(pallet))
 }
 
 pub fn Delivery.status(self, serial: Serial) -> Str {
@@ -64,13 +93,13 @@ pub fn Delivery.status(self, serial: Serial) -> Str {
 fn Delivery.standing(self, label: Label) -> Standing {
   if @is_open(label) { return :opened }
   if @has_stray(label) { return :lost_a_pack }
-  if @steps.has(:sealed(label)) { return :sealed }
+  if @is_sealed(label) { return :sealed }
   if @is_trusted(label) { return :on_sealed_pallet }
   is_doubtful = @pallet(label) is some(pallet) and (@is_open(pallet) or @has_stray(pallet))
   if is_doubtful { :on_doubtful_pallet } else { :not_seen }
 }
 
-fn Delivery.was_seen(self, label: Label) -> Bool { @is_open(label) or @steps.has(:sealed(label)) }
+fn Delivery.was_seen(self, label: Label) -> Bool { @is_open(label) or @is_sealed(label) }
 
 fn Delivery.cases_on(self, pallet: Label?) -> List<Label> {
   case_labels.filter(label => @pallet(label) == pallet)
@@ -143,6 +172,8 @@ pub fn Delivery.rows(self) -> List<Text> {
   @steps.map(step => match step {
     :sealed(label) => "sealed,{label.name},\n"
     :opened(label) => "opened,{label.name},\n"
+    :sealed_on(label, pallet) => "sealed,{label.name},{pallet.name}\n"
+    :opened_on(label, pallet) => "opened,{label.name},{pallet.name}\n"
     :in_its_case(serial) => "pack,{serial.name},{@home(serial)?.name else ""}\n"
     :found(serial, place) => "pack,{serial.name},{place?.name else ""}\n"
   })
@@ -225,4 +256,23 @@ test "one more scan of a pack holds a delivery, unless it's a repeat" (
 
   again = Delivery { ..delivery, steps: steps + [Step.found(serial, place)] }
   expect again.report().is_settled() == (packs.has(serial) and place == delivery.home(serial))
+}
+
+// This doesn't ask the model. Only the stray case has its own label scanned.
+test "once a case is found off its pallet, no pack is inferred from either pallet's label" (
+  delivery: Delivery,
+  stray: CaseOrUndeclared,
+  found_on: PalletOrUndeclared,
+) {
+  if delivery.pallet(stray) == found_on { return }
+  row = each(Step.sealed_on(stray, found_on), Step.opened_on(stray, found_on))
+  report = Delivery { ..delivery, steps: [:sealed(:p), row, :sealed(:q)] }.report()
+  for serial in Serial.all {
+    if delivery.home(serial) is some(case) and case != stray {
+      pallet = delivery.pallet(case)
+      is_vouched_for =
+        pallet is not none and pallet != found_on and pallet != delivery.pallet(stray)
+      expect report.inferred.has(serial.name) == is_vouched_for
+    }
+  }
 }
