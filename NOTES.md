@@ -37,6 +37,8 @@
     product and of a lot that we scanned on it, or else the manifest's lot, or else no lot. So packs
     of different products never share a row, and no row is all zeros.
 16. `--totals` changes nothing else in the report, nor the exit code. Without it, there are no totals.
+17. Once a case is found on a pallet other than its own, no pack is inferred from either pallet's
+    label.
 
 ## Other rules
 
@@ -49,6 +51,8 @@
   pack. Staff can record the pallet as `opened` to withdraw it.
 - A loose pack is a stray even if its case was opened, since scans have no order. So staff who open
   a case and leave `found_in` blank cost its pallet its trust.
+- A case that's found on its own pallet doesn't make that pallet seen. One that's found both there
+  and on another still opens both. An undeclared pallet that it's found on is an undeclared label.
 - Without `--gs1`, a misread code, such as `S11` with an invisible character or a scanner's prefix,
   is another pack. It's unexpected, but the real S11 and its case keep their trust.
 - With `--gs1`, spaces around a code are still dropped, and a blank code gets the same message as

@@ -48,8 +48,14 @@ rows that two stray quotes have swallowed. A row whose cells are all empty or sp
 |-|-|
 | `sealed,C1,` | This case or pallet was seen intact. |
 | `opened,C1,` | It was opened, or its seal was broken. This outranks `sealed`. |
+| `sealed,C1,P2` | This case was seen intact, on P2. An `opened` row can name a pallet too. |
 | `pack,S11,C1` | This pack was found in C1, so C1 was opened. |
 | `pack,S11,` | This pack was found loose, outside its case. |
+
+If a case is found on a pallet that it wasn't declared on, that pallet counts as opened, and so does
+its own, if it has one. Finding it on its own pallet changes no standing. An undeclared code in such
+a row is a case on no pallet. The row is refused if its code is a declared pallet, or its `found_in`
+is a declared case or pack.
 
 Without `--gs1`, codes have to match exactly, apart from spaces around them. Each stands for one pack,
 case or pallet, so include the product code if two products can share a serial number.
@@ -161,7 +167,8 @@ Proved:
   it's written. Nothing is added. With `--gs1`, each code is kept by its name, and each pack with the
   lot and date that its barcode gives.
 - **These mistakes always stop the report:** a blank code, a code that's declared twice, a manifest
-  with no packs, and a declared label that's scanned as a pack, or the reverse.
+  with no packs, a declared label that's scanned as a pack or the reverse, a declared pallet with a
+  `found_in`, and a case that's found in a declared case or pack.
 - **A barcode is accepted exactly when it's valid,** as described above, and gets the name, lot and
   date that its fields give. So the same fields read alike in every order and spelling, and the
   report is built from nothing else of a barcode. Packs that differ in product or serial never get
@@ -169,6 +176,8 @@ Proved:
 - **Each pack counts once.** Every pack that was declared or scanned is in exactly one of the four
   lists, as the table above says, and nothing else is in them. No pack is inferred once another pack
   from its case has been scanned, anywhere.
+- **Once a case is found on a pallet other than its own, no pack is inferred from either pallet's
+  label.** A pack on those pallets is inferred only if its own case was seen sealed.
 - **The possible copies are exactly the serial numbers that were scanned in more than one place,**
   each with all of its places and no others.
 - **The mismatches and short-dated packs are exactly those defined above,** scanned or not. A mismatch

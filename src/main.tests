@@ -410,3 +410,12 @@ test "a case on the wrong pallet costs both pallets their trust, and one on its 
     expect run_command("m.json s.csv") == CommandResult { exit_code: 1, stdout }
   })
 }
+
+test "a case can't be found in a case" with scenarios {
+  with_example(() => {
+    write_file("m.json", three_pallets)
+    write_file("s.csv", header + "sealed,P1,\nopened,C1,C2\n")
+    expect run_command("m.json s.csv")
+      == refused("s.csv: line 3: the manifest declares C2 as a case, not a pallet")
+  })
+}

@@ -337,7 +337,8 @@ pub fn build(
   // A declared case is to be opened exactly when it has lost a pack and is still unopened.
   claim every label, _ in manifest.cases {
     result.cases_to_open.has(label)
-      == (rules.has_lost_a_pack(manifest, scans, label) and not rules.was_opened(scans, label))
+      == (rules.has_lost_a_pack(manifest, scans, label)
+        and not rules.was_opened(manifest, scans, label))
   }
 
   // The only other labels to open are undeclared ones that nobody has opened.
@@ -345,7 +346,7 @@ pub fn build(
     manifest.cases.has(label)
       or result.cases_to_open.has(label)
         == (rules.is_undeclared_label(manifest, scans, label)
-          and not rules.was_opened(scans, label))
+          and not rules.was_opened(manifest, scans, label))
   }
 
   claim every label: Code {
@@ -484,14 +485,16 @@ pub proof fn settling_vouches_for_each_unseen_pack(
 ) {
   require manifest.case_of.get(unseen) == label, not rules.was_scanned(scans, unseen)
   claim if build(manifest, scans, good_until, with_totals) returns report and report.is_settled() {
-    not scans.has(:opened(label))
+    (every scan in scans {
+      if scan is :opened(scanned, _) { scanned != label }
+    })
       and (every scan in scans {
         if scan is :pack(serial, found_in, _) {
           found_in != label and manifest.case_of.get(serial) != label
         }
       })
       and any scan in scans {
-        scan is :sealed(seen) and (seen == label or rules.is_on(manifest, label, seen))
+        scan is :sealed(seen, _) and (seen == label or rules.is_on(manifest, label, seen))
       }
   }
 }

@@ -1,9 +1,9 @@
 import ./manifests
-import ./sample { pack }
+import ./sample { opened, pack, sealed }
 
 fn report_for(scans: [Scan]) -> Report { build(sample.manifest(), scans) }
 
-const all_sealed: List<Scan> = [:sealed("P"), :sealed("Q"), :sealed("D")]
+const all_sealed: List<Scan> = [sealed("P"), sealed("Q"), sealed("D")]
 
 test "a delivery whose outer labels were all scanned is settled" {
   report = report_for(all_sealed)
@@ -13,7 +13,7 @@ test "a delivery whose outer labels were all scanned is settled" {
 
 test "the cases to open are those that lost a pack, most missing first, and then undeclared ones" {
   strays: List<Scan> = [pack("d1", none), pack("c1", none), pack("b1", none), pack("a1", none)]
-  report = report_for([:sealed("Z"), :sealed("Y")] + strays)
+  report = report_for([sealed("Z"), sealed("Y")] + strays)
   expect report.cases_to_open == ["B", "A", "C", "D", "Y", "Z"]
   expect report.cases_to_find == []
 }
@@ -23,7 +23,7 @@ test "the cases to find have the most missing first, and ties keep the supplier'
 }
 
 test "what wasn't declared is listed by its code, whatever order it was scanned in" {
-  labels: List<Scan> = [:sealed("Z"), :opened("Y"), :sealed("W"), :opened("X")]
+  labels: List<Scan> = [sealed("Z"), opened("Y"), sealed("W"), opened("X")]
   scans = labels + [pack("x2", none), pack("x10", none), pack("x3", none)]
   report = report_for(each(scans, scans.reversed()))
   expect report.undeclared_labels == ["W", "X", "Y", "Z"] and report.cases_to_open == ["W", "Z"]
@@ -39,11 +39,10 @@ test "a sealed case whose packs all turned up elsewhere still has to be opened" 
 test "a case in doubt has to be found, even if no pack of it is missing" {
   manifest =
     manifests.parse(`{"cases": [{"label": "empty", "packs": []}, {"label": "A", "packs": ["a"]}]}`)
-  report = build(manifest, [:sealed("A")])
+  report = build(manifest, [sealed("A")])
   expect report.missing == [] and report.cases_to_find == ["empty"]
   expect not report.is_settled()
-  expect build(manifest, [:sealed("A"), each(Scan.sealed("empty"), Scan.opened("empty"))])
-    .is_settled()
+  expect build(manifest, [sealed("A"), each(sealed("empty"), opened("empty"))]).is_settled()
 }
 
 test "following the lists settles a stray pack" {
@@ -51,13 +50,13 @@ test "following the lists settles a stray pack" {
   before = report_for(scans)
   expect before.cases_to_open == ["A"] and before.cases_to_find == ["B"]
 
-  after = report_for(scans + [pack("a2", "A"), :sealed("B")])
+  after = report_for(scans + [pack("a2", "A"), sealed("B")])
   expect after.is_settled()
   expect after.surprises == [Surprise { serial: "a1", declared_in: "A", found_in: none }]
 }
 
 test "a mistyped label is reported, although there's nothing to open" {
-  report = report_for(all_sealed + [:sealed("AA"), :opened("AA")])
+  report = report_for(all_sealed + [sealed("AA"), opened("AA")])
   expect report.undeclared_labels == ["AA"] and report.cases_to_open == []
   expect not report.is_settled()
 }

@@ -14,22 +14,31 @@ pub spec fn was_found(scans: [Scan], serial: Code, place: Code?) -> Bool {
 }
 
 pub spec fn was_seen_sealed(scans: [Scan], label: Code) -> Bool {
-  scans.any(scan => scan is :sealed(scanned) and scanned == label)
+  scans.any(scan => scan is :sealed(scanned, _) and scanned == label)
 }
 
-// Nobody can find a pack in a container without opening it.
-pub spec fn opens(scan: Scan, label: Code) -> Bool {
+pub spec fn is_on(manifest: Manifest, label: Code, pallet: Code) -> Bool {
+  manifest.cases.get(label) is some(case) and case.pallet == pallet
+}
+
+// The case was found on a pallet that isn't its own, and `label` is one of those two.
+spec fn disturbs(manifest: Manifest, case: Code, found_in: Code?, label: Code) -> Bool {
+  found_in is some(pallet)
+    and not is_on(manifest, case, pallet)
+    and (label == pallet or is_on(manifest, case, label))
+}
+
+// Nobody can find a pack in a container, or move a case between pallets, without opening them.
+pub spec fn opens(manifest: Manifest, scan: Scan, label: Code) -> Bool {
   match scan {
-    :sealed(_) => false
-    :opened(scanned) => scanned == label
+    :sealed(scanned, found_in) => disturbs(manifest, scanned, found_in, label)
+    :opened(scanned, found_in) => scanned == label or disturbs(manifest, scanned, found_in, label)
     :pack(_, found_in, _) => found_in == label
   }
 }
 
-pub spec fn was_opened(scans: [Scan], label: Code) -> Bool { scans.any(scan => opens(scan, label)) }
-
-pub spec fn is_on(manifest: Manifest, label: Code, pallet: Code) -> Bool {
-  manifest.cases.get(label) is some(case) and case.pallet == pallet
+pub spec fn was_opened(manifest: Manifest, scans: [Scan], label: Code) -> Bool {
+  scans.any(scan => opens(manifest, scan, label))
 }
 
 // The scan found a pack outside its declared case, and `label` is that case or its pallet.
@@ -45,7 +54,7 @@ pub spec fn has_lost_a_pack(manifest: Manifest, scans: [Scan], label: Code) -> B
 }
 
 pub spec fn is_intact(manifest: Manifest, scans: [Scan], label: Code) -> Bool {
-  not was_opened(scans, label) and not has_lost_a_pack(manifest, scans, label)
+  not was_opened(manifest, scans, label) and not has_lost_a_pack(manifest, scans, label)
 }
 
 pub spec fn is_on_trusted_pallet(manifest: Manifest, scans: [Scan], label: Code) -> Bool {
@@ -76,7 +85,8 @@ pub spec fn is_declared(manifest: Manifest, code: Code) -> Bool {
 }
 
 pub spec fn is_undeclared_label(manifest: Manifest, scans: [Scan], label: Code) -> Bool {
-  not is_declared(manifest, label) and (was_seen_sealed(scans, label) or was_opened(scans, label))
+  not is_declared(manifest, label)
+    and (was_seen_sealed(scans, label) or was_opened(manifest, scans, label))
 }
 
 // Each label is a place, and loose is one too.
@@ -155,7 +165,7 @@ pub spec fn is_settled(manifest: Manifest, scans: [Scan], good_until: Date?) -> 
     was_scanned(scans, serial) or is_trusted(manifest, scans, label)
   })
     and (every label, _ in manifest.cases {
-      was_opened(scans, label) or is_trusted(manifest, scans, label)
+      was_opened(manifest, scans, label) or is_trusted(manifest, scans, label)
     })
     and (every serial: Code {
       manifest.case_of.has(serial) or not was_scanned(scans, serial)
@@ -176,7 +186,10 @@ pub proof fn only_the_set_of_scans_counts(manifest: Manifest, scans: [Scan], oth
     was_seen_sealed(scans, code) == was_seen_sealed(others, code)
   }
 
-  claim every code: Code { was_opened(scans, code) == was_opened(others, code) }
+  claim every code: Code {
+    was_opened(manifest, scans, code) == was_opened(manifest, others, code)
+  }
+
   claim every code: Code {
     has_lost_a_pack(manifest, scans, code) == has_lost_a_pack(manifest, others, code)
   }

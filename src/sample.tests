@@ -21,3 +21,7 @@ pub fn manifest() -> Manifest { manifests.parse(listing) }
 
 // A scan of a pack that gives no lot or date.
 pub fn pack(serial: Code, found_in: Code?) -> Scan { :pack(serial, found_in, Batch {}) }
+
+// Scans of a label that don't say where it was found.
+pub fn sealed(label: Code) -> Scan { :sealed(label, none) }
+pub fn opened(label: Code) -> Scan { :opened(label, none) }

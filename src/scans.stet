@@ -7,9 +7,10 @@ import ./codes { Code }
 import ./manifests { Kind, Manifest }
 import ./notations { BadBarcode, Notation }
 
+// Only a case can be found on a pallet. Without a found_in, its scan doesn't say where it was.
 pub type Scan =
-  | sealed(label: Code)                                // a case or a pallet was intact
-  | opened(label: Code)                                // it was opened, or its seal was broken
+  | sealed(label: Code, found_in: Code?)               // a case or a pallet was intact
+  | opened(label: Code, found_in: Code?)               // it was opened, or its seal was broken
   | pack(serial: Code, found_in: Code?, batch: Batch)  // a loose pack was found in nothing
 
 pub data InvalidRow { line: Int, problem: Problem }
@@ -21,7 +22,8 @@ pub type Problem =
   | bad_barcode(BadBarcode)
   | not_a_pack(code: Code, kind: Kind)
   | not_a_container(code: Code)
-  | container_has_place
+  | not_a_pallet(code: Code, kind: Kind)
+  | pallet_has_place(code: Code)
   | line_break
 
 pub fn Problem.message(self) -> Text {
@@ -32,7 +34,9 @@ pub fn Problem.message(self) -> Text {
     :bad_barcode(cause) => cause.message()
     :not_a_pack(code, kind) => "the manifest declares {code} as a {kind.name}, not a pack"
     :not_a_container(code) => "the manifest declares {code} as a pack, not a case or a pallet"
-    :container_has_place => "only a pack can have a found_in"
+    :not_a_pallet(code, kind) => "the manifest declares {code} as a {kind.name}, not a pallet"
+    :pallet_has_place(code) =>
+      "the manifest declares {code} as a pallet, so it can't have a found_in"
     :line_break => "a cell has a line break, or a quote isn't closed"
   }
 }
@@ -53,6 +57,19 @@ fn read_pack(manifest: Manifest, take code: Code) -> Pack {
   pack
 }
 
+// Reads the code and the found_in of a `sealed` or `opened` row.
+fn read_container(manifest: Manifest, take code: Code, take place: Code?) -> (Code, Code?) {
+  label = read_label(manifest, code)
+  written = take place else return (label, none)
+  if manifest.kind_of(label) == :pallet { fail Problem.pallet_has_place(label) }
+  pallet = manifest.notation.read_label(written) catch cause { fail Problem.bad_barcode(cause) }
+  if manifest.kind_of(pallet) is some(kind) and kind != :pallet {
+    fail Problem.not_a_pallet(pallet, kind)
+  }
+
+  (label, pallet)
+}
+
 spec fn is_word(cell: [u8], word: Str) -> Bool { cell.trim().lower_ascii() == word }
 
 spec fn is_blank(cell: [u8]) -> Bool {
@@ -69,26 +86,34 @@ spec fn holds_pack(cell: [u8], pack: Pack, notation: Notation) -> Bool {
   any written: Text { written.bytes == cell and notation.pack_in(written) == pack }
 }
 
+spec fn holds_place(cell: [u8], found_in: Code?, notation: Notation) -> Bool {
+  if found_in is some(label) { holds_label(cell, label, notation) } else { is_blank(cell) }
+}
+
 spec fn Scan.is_written_as(self, word: [u8], code: [u8], place: [u8], notation: Notation) -> Bool {
   match self {
-    :sealed(label) =>
-      is_word(word, "sealed") and holds_label(code, label, notation) and is_blank(place)
-    :opened(label) =>
-      is_word(word, "opened") and holds_label(code, label, notation) and is_blank(place)
+    :sealed(label, found_in) => is_word(word, "sealed")
+      and holds_label(code, label, notation)
+      and holds_place(place, found_in, notation)
+    :opened(label, found_in) => is_word(word, "opened")
+      and holds_label(code, label, notation)
+      and holds_place(place, found_in, notation)
     :pack(name, found_in, batch) => is_word(word, "pack")
       and holds_pack(code, Pack { name, batch }, notation)
-      and if found_in is some(label) {
-        holds_label(place, label, notation)
-      } else {
-        is_blank(place)
-      }
+      and holds_place(place, found_in, notation)
   }
 }
 
-// The scan takes no declared pack for a container, and no declared container for a pack.
+// The scan takes no declared pack for a container, and no declared container for a pack. It puts no
+// declared pallet on anything, and a case on nothing but a pallet.
 pub spec fn Scan.fits(self, manifest: Manifest) -> Bool {
   match self {
-    :sealed(label) | :opened(label) => not manifest.case_of.has(label)
+    :sealed(label, found_in) | :opened(label, found_in) => not manifest.case_of.has(label)
+      and if found_in is some(pallet) {
+        not manifest.pallets.has(label)
+          and not manifest.cases.has(pallet)
+          and not manifest.case_of.has(pallet)
+      }
     :pack(serial, found_in, _) => not manifest.cases.has(serial)
       and not manifest.pallets.has(serial)
       and not (found_in is some(label) and manifest.case_of.has(label))
@@ -104,19 +129,22 @@ fn parse_row(manifest: Manifest, word: Str, written_code: Str, written_place: St
 
   code = codes.parse(written_code) else fail Problem.blank_code
   place = codes.parse(written_place)
-  scan: Scan = match word.trim().lower_ascii() {
-    "sealed" => :sealed(read_label(manifest, code))
-    "opened" => :opened(read_label(manifest, code))
+  match word.trim().lower_ascii() {
+    "sealed" => {
+      (label, found_in) = read_container(manifest, code, place)
+      :sealed(label, found_in)
+    }
+    "opened" => {
+      (label, found_in) = read_container(manifest, code, place)
+      :opened(label, found_in)
+    }
     "pack" => {
       Pack { name, batch } = take read_pack(manifest, code)
       found_in = if take place is some(label) { read_label(manifest, label) } else { none }
-      return :pack(name, found_in, batch)
+      :pack(name, found_in, batch)
     }
     else => fail Problem.unknown_scan(word)
   }
-
-  if place is not none { fail Problem.container_has_place }
-  scan
 }
 
 fn column(headings: [Text], name: Str, line: Size) -> Int {

@@ -1,5 +1,5 @@
 import ./manifests
-import ./sample { pack }
+import ./sample { opened, pack, sealed }
 
 const header = "scan,code,found_in\n"
 const line_break = "a cell has a line break, or a quote isn't closed"
@@ -11,7 +11,7 @@ fn read_scans(text: Str) -> List<Scan> {
 
 test "reads each kind of scan, of declared and undeclared codes" {
   expect read_scans(header + "sealed,P,\nopened,A,\nsealed,Z,\npack,1,A\npack,2,\npack,9,Z")
-    == [:sealed("P"), :opened("A"), :sealed("Z"), pack("1", "A"), pack("2", none), pack("9", "Z")]
+    == [sealed("P"), opened("A"), sealed("Z"), pack("1", "A"), pack("2", none), pack("9", "Z")]
   expect read_scans(header) == []
 }
 
@@ -35,13 +35,12 @@ test "refuses a bad row, and names its line" {
   expect refusal(header + "sealed,A,\n\nseen,A,")
     == `4: the scan must be sealed, opened or pack, not "seen"`
   expect refusal(header + "pack, ,A") == "2: the code is blank"
-  expect refusal(header + "sealed,A,P") == "2: only a pack can have a found_in"
   expect read_scans(header + "pack,1") fails csv.ParseError { line: 2, kind: :wrong_cell_count }
 }
 
 test "skips an empty row of any length, and still counts its line" {
   empty = each(",,", ",", ",,,,,", "   ", ` ," ",""`, "\t,\u{a0},")
-  expect read_scans(header + "{empty}\nsealed,A,\n{empty}") == [:sealed("A")]
+  expect read_scans(header + "{empty}\nsealed,A,\n{empty}") == [sealed("A")]
   expect refusal(header + "{empty}\npack,,A") == "3: the code is blank"
 }
 
@@ -58,6 +57,23 @@ test "refuses a label that's scanned as a pack, and a pack that's used as a labe
   expect refusal(header + "pack,P,") == "2: the manifest declares P as a pallet, not a pack"
   expect refusal(header + each("sealed,1,", "opened,1,", "pack,2,1"))
     == "2: the manifest declares 1 as a pack, not a case or a pallet"
+}
+
+test "a case may be found on a pallet, and either may be undeclared" {
+  (case, pallet) = (each("A", "Y"), each("P", "Z"))
+  expect read_scans(header + "sealed,{case}, {pallet} \nopened,{case},{pallet}")
+    == [:sealed(case, pallet), :opened(case, pallet)]
+}
+
+test "refuses a pallet with a found_in, and a case that's found in a case or a pack" {
+  start = header + each("sealed", "opened")
+  expect refusal("{start},P,{each("P", "A", "Z")}")
+    == "2: the manifest declares P as a pallet, so it can't have a found_in"
+
+  case = each("A", "Z")
+  expect refusal("{start},{case},A") == "2: the manifest declares A as a case, not a pallet"
+  expect refusal("{start},{case},1") == "2: the manifest declares 1 as a pack, not a pallet"
+  expect refusal("{start},1,P") == "2: the manifest declares 1 as a pack, not a case or a pallet"
 }
 
 type Column = scan | code | found_in | note
@@ -81,8 +97,8 @@ data Style {
 
 fn Entry.scan(self) -> Scan {
   match self {
-    :sealed(label) => :sealed(label)
-    :opened(label) => :opened(label)
+    :sealed(label) => sealed(label)
+    :opened(label) => opened(label)
     :pack(serial, some(label)) => pack(serial, label)
     :pack(serial, none) => pack(serial, none)
   }

@@ -1,7 +1,7 @@
 import json
 import ./manifests
 import ./model { Delivery }
-import ./sample { pack }
+import ./sample { pack, sealed }
 import ./scans { Scan }
 
 // Reads a printed report back. Each row has its cells joined by `|`, under its section's heading.
@@ -109,7 +109,7 @@ fn render_codes_with(middle: Str) -> Text {
     """)
 
   scanned: List<Scan> = [
-    :sealed("<C{middle}>"),
+    sealed("<C{middle}>"),
     pack("<a{middle}>", "<Z{middle}>"),
     pack("<z{middle}>", none),
     pack("<z{middle}>", "<Z{middle}>"),

@@ -30,10 +30,25 @@ pub fn strayed_from(manifest: Manifest, serial: Code, found_in: Code?) -> Code? 
   if found_in == home { none } else { home }
 }
 
+// A case can't have left one pallet for another unless both were opened.
+fn Evidence.add_place(edit self, manifest: Manifest, case: Code, found_in: Code?) {
+  pallet = found_in else return
+  home = manifest.cases.get(case)?.pallet
+  if home == pallet { return }
+  @opened.add(pallet)
+  if home is some(declared) { @opened.add(declared) }
+}
+
 fn Evidence.add(edit self, manifest: Manifest, scan: Scan) {
   match scan {
-    :sealed(label) => @sealed.add(label)
-    :opened(label) => @opened.add(label)
+    :sealed(label, found_in) => {
+      @sealed.add(label)
+      @add_place(manifest, label, found_in)
+    }
+    :opened(label, found_in) => {
+      @opened.add(label)
+      @add_place(manifest, label, found_in)
+    }
     :pack(serial, found_in, _) => {
       @scanned_packs.add(serial)
       if found_in is some(label) { @opened.add(label) }
@@ -49,7 +64,7 @@ spec fn Evidence.sums_up(self, manifest: Manifest, scans: [Scan]) -> Bool {
   every code: Code {
     @scanned_packs.has(code) == rules.was_scanned(scans, code)
       and @sealed.has(code) == rules.was_seen_sealed(scans, code)
-      and @opened.has(code) == rules.was_opened(scans, code)
+      and @opened.has(code) == rules.was_opened(manifest, scans, code)
       and @lost_a_pack.has(code) == rules.has_lost_a_pack(manifest, scans, code)
   }
 }
@@ -95,7 +110,7 @@ pub spec fn due_standing(manifest: Manifest, scans: [Scan], label: Code) -> Stan
     return if rules.was_seen_sealed(scans, label) { :sealed } else { :on_sealed_pallet }
   }
 
-  if rules.was_opened(scans, label) { return :opened }
+  if rules.was_opened(manifest, scans, label) { return :opened }
   if rules.has_lost_a_pack(manifest, scans, label) { return :lost_a_pack }
   if rules.is_on_doubtful_pallet(manifest, scans, label) { :on_doubtful_pallet } else { :not_seen }
 }
@@ -119,19 +134,22 @@ pub fn reconcile(manifest: Manifest, scans: [Scan]) -> Verdict {
   claim every label, standing in result.cases {
     standing.is_trusted == rules.is_trusted(manifest, scans, label)
       and (standing == :lost_a_pack)
-        == (rules.has_lost_a_pack(manifest, scans, label) and not rules.was_opened(scans, label))
+        == (rules.has_lost_a_pack(manifest, scans, label)
+          and not rules.was_opened(manifest, scans, label))
   }
 
   claim every label, standing in result.cases { standing == due_standing(manifest, scans, label) }
 
   claim every label: Code {
     result.undeclared_unopened.has(label)
-      == (rules.is_undeclared_label(manifest, scans, label) and not rules.was_opened(scans, label))
+      == (rules.is_undeclared_label(manifest, scans, label)
+        and not rules.was_opened(manifest, scans, label))
   }
 
   claim every label: Code {
     result.undeclared_opened.has(label)
-      == (rules.is_undeclared_label(manifest, scans, label) and rules.was_opened(scans, label))
+      == (rules.is_undeclared_label(manifest, scans, label)
+        and rules.was_opened(manifest, scans, label))
   }
 
   claim result.undeclared_unopened.all_distinct(label => label)
@@ -176,6 +194,25 @@ pub proof fn no_inference_beside_a_scanned_pack(
   require manifest.case_of.has(seen), manifest.case_of.get(seen) == manifest.case_of.get(unseen)
   require rules.was_scanned(scans, seen)
   claim reconcile(manifest, scans).packs.get(unseen) != :inferred
+}
+
+// The harm: a pack is accepted on the label of a pallet that has lost a case, or gained one.
+pub proof fn no_inference_from_a_stray_cases_pallets(
+  manifest: Manifest,
+  scans: [Scan],
+  stray: Code,
+  found_on: Code,
+  unseen: Code,
+  case: Code,
+  pallet: Code,
+) {
+  require scans.has(:sealed(stray, found_on)) or scans.has(:opened(stray, found_on))
+  require manifest.cases.get(stray)?.pallet != found_on
+  require pallet == found_on or manifest.cases.get(stray)?.pallet == pallet
+  require manifest.case_of.get(unseen) == case, manifest.cases.get(case)?.pallet == pallet
+  claim if reconcile(manifest, scans).packs.get(unseen) == :inferred {
+    scans.any(scan => scan is :sealed(seen, _) and seen == case)
+  }
 }
 
 pub proof fn repeats_and_order_change_nothing(
