@@ -22,9 +22,10 @@ pub table Key | number: Str | digits: Size? = none {
 
 pub data Field { key: Key, value: Str }
 
-// What a barcode says of the batch that its pack was made in.
+// What a barcode says of the batch that its pack, or the packs inside its container, were made in.
 pub data Batch { lot: Text? = none, expiry: Date? = none }
 pub data Pack { name: Code, batch: Batch = Batch {} }
+pub data Label { name: Code, batch: Batch = Batch {} }  // of a case or a pallet
 
 pub type Flaw = unknown_field | repeated(Key) | bad_value(Key) | not_a_pack | not_a_label
 
@@ -189,6 +190,11 @@ fn container_name(fields: [Field]) -> Code? {
   "(00){try value_of(fields, :container)}"
 }
 
+fn batch_in(fields: [Field]) -> Batch {
+  expiry = if value_of(fields, :expiry) is some(digits) { parse_expiry(digits) } else { none }
+  Batch { lot: value_of(fields, :lot), expiry }
+}
+
 pub fn parse_pack(text: Str) -> Pack {
   claim if succeeds {
     any fields: List<Field> { spells(text, fields) }
@@ -205,12 +211,10 @@ pub fn parse_pack(text: Str) -> Pack {
 
   fields = split(text)
   name = pack_name(fields) else fail Flaw.not_a_pack
-  expiry = if value_of(fields, :expiry) is some(digits) { parse_expiry(digits) } else { none }
-  Pack { name, batch: Batch { lot: value_of(fields, :lot), expiry } }
+  Pack { name, batch: batch_in(fields) }
 }
 
-// Returns the label's name. Its lot and date are checked, and then ignored.
-pub fn parse_label(text: Str) -> Code {
+pub fn parse_label(text: Str) -> Label {
   claim if succeeds {
     any fields: List<Field> { spells(text, fields) }
   }
@@ -218,10 +222,13 @@ pub fn parse_label(text: Str) -> Code {
   claim every fields: List<Field> {
     if spells(text, fields) {
       succeeds == (are_a_pack(fields) or are_a_container(fields))
-        and if succeeds { give_name(fields, result) }
+        and if succeeds {
+          give_name(fields, result.name) and give_batch(fields, result.batch)
+        }
     }
   }
 
   fields = split(text)
-  pack_name(fields) else container_name(fields) else fail Flaw.not_a_label
+  name = pack_name(fields) else container_name(fields) else fail Flaw.not_a_label
+  Label { name, batch: batch_in(fields) }
 }

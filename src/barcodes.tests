@@ -18,13 +18,19 @@ test "reads a pack's name, lot and date, however they're spelled" {
   )
 
   expect show(parse_pack(text)) == "{a1} L7 2027-07-31"
-  expect parse_label(text) == a1
+  expect parse_label(text) == Label { name: a1, batch: parse_pack(text).batch }
 }
 
 test "a container is a label, and not a pack" {
   text = each("(00){container}", "]C100{container}", "(10)L7(00){container}(17)200100")
-  expect parse_label(text) == "(00){container}"
+  expect parse_label(text).name == "(00){container}"
   expect parse_pack(text) fails :not_a_pack
+}
+
+test "a container's label has its lot and date" {
+  expect parse_label("(10)L7(00){container}(17)200100").batch
+    == Batch { lot: "L7", expiry: Date.of(2020, 1, 31) }
+  expect parse_label("(00){container}(11)200101").batch == Batch {}
 }
 
 test "refuses every other mix of the fields that make a name" {
@@ -141,6 +147,6 @@ test "a damaged barcode is refused, or has a name that reads as itself" (
 ) {
   text = spell([("01", product), ("21", "A1"), ("10", "L7"), ("17", "270731")], seed)
   cut = at % text.size
-  name = parse_label(text[..cut] + added + text[cut + Int(lost)..]) catch _ { return }
-  expect parse_label(name) == name
+  label = parse_label(text[..cut] + added + text[cut + Int(lost)..]) catch _ { return }
+  expect parse_label(label.name).name == label.name
 }

@@ -115,7 +115,7 @@ spec fn give_batch(fields: [Field], batch: Batch) -> Bool {
 pub proof fn spelling_changes_nothing(one: Str, other: Str, these: [Field], those: [Field]) {
   require spells(one, these), spells(other, those), is_permutation(these, those)
   claim if parse_pack(one) returns pack { parse_pack(other) == pack }
-  claim if parse_label(one) returns name { parse_label(other) == name }
+  claim if parse_label(one) returns label { parse_label(other) == label }
 
   // Without these, the proof needs a long search.
   prove every field in these { those.has(field) }

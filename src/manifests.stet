@@ -1,7 +1,7 @@
 // The supplier's account of a delivery: which packs are in each case, and which cases on each
 // pallet.
 import json { Json }
-import ./barcodes { Batch, Pack }
+import ./barcodes { Batch, Label, Pack }
 import ./codes { Code }
 import ./notations { BadBarcode, Notation }
 
@@ -15,9 +15,11 @@ pub type Manifest {
   pub readonly batch_of: Map<Code, Batch> = Map(),  // only the packs that have a lot or a date
   pub readonly cases: Map<Code, Case> = Map(),
   pub readonly pallets: Set<Code> = Set(),
+  pub readonly batch_on: Map<Code, Batch> = Map(),  // only the labels that have a lot or a date
 }
   claim every _, label in @case_of { @cases.has(label) }
   claim every serial, _ in @batch_of { @case_of.has(serial) }
+  claim every label, _ in @batch_on { @cases.has(label) or @pallets.has(label) }
 
   // A code stands for one thing.
   claim every serial, _ in @case_of { not @cases.has(serial) and not @pallets.has(serial) }
@@ -41,7 +43,7 @@ spec fn serial_in(written: Str, notation: Notation) -> Text {
 }
 
 spec fn label_in(written: Str, notation: Notation) -> Text {
-  if notation.label_in(written) is some(label) { label } else { "" }
+  if notation.label_in(written) is some(label) { label.name } else { "" }
 }
 
 spec fn ListedCase.serials(self, notation: Notation) -> [Text] {
@@ -62,16 +64,23 @@ spec fn Manifest.has_pack(self, written: Str, label: Code) -> Bool {
     and (@batch_of.get(pack.name) else Batch {}) == pack.batch
 }
 
-// The case is on that pallet, and each of its packs is in it, with its own lot and date.
+spec fn Manifest.has_batch_of(self, label: Label) -> Bool {
+  (@batch_on.get(label.name) else Batch {}) == label.batch
+}
+
+// The case is on that pallet, and each of its packs is in it. Each has its own lot and date.
 spec fn Manifest.has_case(self, listed: ListedCase, pallet: Code?) -> Bool {
   @notation.label_in(listed.label) is some(label)
-    and @cases.get(label) == Case { pallet }
-    and every written in listed.packs { @has_pack(written, label) }
+    and @cases.get(label.name) == Case { pallet }
+    and @has_batch_of(label)
+    and every written in listed.packs { @has_pack(written, label.name) }
 }
 
 spec fn Manifest.has_pallet(self, listed: ListedPallet) -> Bool {
   @notation.label_in(listed.label) is some(label)
-    and every case in listed.cases { @has_case(case, label) }
+    and @pallets.has(label.name)
+    and @has_batch_of(label)
+    and every case in listed.cases { @has_case(case, label.name) }
 }
 
 // Everything is where the supplier put it. Nothing is dropped, added, merged or reordered.
@@ -92,7 +101,10 @@ spec fn Manifest.keeps(self, before: Manifest) -> Bool {
     and (every serial, label in before.case_of {
       @case_of.get(serial) == label and @batch_of.get(serial) == before.batch_of.get(serial)
     })
-    and (every label, case in before.cases { @cases.get(label) == case })
+    and (every label, case in before.cases {
+      @cases.get(label) == case and @batch_on.get(label) == before.batch_on.get(label)
+    })
+    and (every label in before.pallets { @batch_on.get(label) == before.batch_on.get(label) })
 }
 
 // `place` is where the listing has the code, as in "in case C1".
@@ -116,10 +128,10 @@ fn Manifest.check_new(self, name: Code, place: Str) {
   if @kind_of(name) is not none { fail Problem.repeated(name, place) }
 }
 
-fn Manifest.new_label(self, written: Str, kind: Kind, place: Str) -> Code {
+fn Manifest.new_label(self, written: Str, kind: Kind, place: Str) -> Label {
   code = codes.parse(written) else fail Problem.blank(kind, place)
   label = @notation.read_label(code) catch cause { fail Problem.bad_barcode(cause, place) }
-  @check_new(label, place)
+  @check_new(label.name, place)
   label
 }
 
@@ -143,8 +155,9 @@ fn Manifest.add_case(edit self, listed: ListedCase, pallet: Code?) {
   claim identical(@pallets, old @pallets)
 
   place = if pallet is some(label) { "on pallet {label}" } else { "among the cases on no pallet" }
-  label = @new_label(listed.label, :case, place)
+  Label { name: label, batch: on_label } = take @new_label(listed.label, :case, place)
   @cases[label] = Case { pallet }
+  if on_label != (Batch {}) { @batch_on[label] = on_label }
 
   inside = "in case {label}"
   for at, written in listed.packs {
@@ -199,8 +212,9 @@ fn from_listing(listing: Listing, notation: Notation) -> Manifest {
     invariant every done in listing.pallets[..at] { manifest.has_pallet(done) }
 
     label = manifest.new_label(pallet.label, :pallet, "among the pallets")
-    manifest.pallets.add(label)
-    manifest.add_cases(pallet.cases, label)
+    manifest.pallets.add(label.name)
+    if label.batch != (Batch {}) { manifest.batch_on[label.name] = label.batch }
+    manifest.add_cases(pallet.cases, label.name)
   }
 
   manifest.add_cases(listing.cases, none)

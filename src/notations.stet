@@ -1,5 +1,5 @@
-// How the codes in a delivery's files are written. Everything past the readers sees only names.
-import ./barcodes { Flaw, Pack }
+// How the codes in a delivery's files are written. Nothing past the readers sees a spelling.
+import ./barcodes { Flaw, Label, Pack }
 import ./codes { Code }
 
 // A plain code is its own name, and gives no lot or date.
@@ -14,8 +14,8 @@ pub fn Notation.read_pack(self, take code: Code) -> Pack {
   barcodes.parse_pack(code) catch flaw { fail BadBarcode { code, flaw } }
 }
 
-pub fn Notation.read_label(self, take code: Code) -> Code {
-  if self == :plain { return code }
+pub fn Notation.read_label(self, take code: Code) -> Label {
+  if self == :plain { return Label { name: code } }
   barcodes.parse_label(code) catch flaw { fail BadBarcode { code, flaw } }
 }
 
@@ -26,8 +26,8 @@ pub spec fn Notation.pack_in(self, written: Str) -> Pack? {
   if barcodes.parse_pack(code) returns pack { pack } else { none }
 }
 
-pub spec fn Notation.label_in(self, written: Str) -> Code? {
+pub spec fn Notation.label_in(self, written: Str) -> Label? {
   code = try codes.parse(written)
-  if self == :plain { return code }
-  if barcodes.parse_label(code) returns name { name } else { none }
+  if self == :plain { return Label { name: code } }
+  if barcodes.parse_label(code) returns label { label } else { none }
 }

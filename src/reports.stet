@@ -3,7 +3,7 @@ part reports_proofs
 
 import json { Json }
 import time { Date }
-import ./barcodes { Batch }
+import ./barcodes { Batch, Label }
 import ./batches { Mismatch, ShortDated }
 import ./codes { Code }
 import ./manifests { Manifest }
@@ -195,7 +195,7 @@ fn find_surprises(manifest: Manifest, scans: [Scan]) -> List<Surprise> {
     :pack(serial, found_in, _) = scan else continue
     declared_in = manifest.case_of.get(serial)
     if declared_in is none or trust.strayed_from(manifest, serial, found_in) is not none {
-      surprises.push(Surprise { serial, declared_in, found_in })
+      surprises.push(Surprise { serial, declared_in, found_in: found_in?.name })
     }
   }
 
@@ -237,12 +237,12 @@ fn serials_in_two_places(scans: [Scan], surprises: [Surprise]) -> Set<Code> {
     invariant every serial in serials { rules.is_possible_copy(scans, serial) }
     invariant every done in scans[..at] {
       if done is :pack(serial, found_in, _) and one_place.get(serial) is some(place) {
-        place == found_in or serials.has(serial)
+        place == found_in?.name or serials.has(serial)
       }
     }
 
     :pack(serial, found_in, _) = scan else continue
-    if one_place.get(serial) is some(place) and place != found_in { serials.add(serial) }
+    if one_place.get(serial) is some(place) and place != found_in?.name { serials.add(serial) }
   }
 
   serials
@@ -294,7 +294,7 @@ fn find_possible_copies(scans: [Scan], surprises: [Surprise]) -> List<PossibleCo
     :pack(serial, found_in, _) = scan else continue
     if not serials.has(serial) { continue }
     edit found = places.get_or_insert(serial, Places {})
-    if found_in is some(label) { found.labels.add(label) } else { found.loose = true }
+    if found_in is some(label) { found.labels.add(label.name) } else { found.loose = true }
   }
 
   ascending(places.keys()).map(serial => places[serial].to_copy(serial))
@@ -486,15 +486,15 @@ pub proof fn settling_vouches_for_each_unseen_pack(
   require manifest.case_of.get(unseen) == label, not rules.was_scanned(scans, unseen)
   claim if build(manifest, scans, good_until, with_totals) returns report and report.is_settled() {
     (every scan in scans {
-      if scan is :opened(scanned, _) { scanned != label }
+      if scan is :opened(scanned, _) { scanned.name != label }
     })
       and (every scan in scans {
         if scan is :pack(serial, found_in, _) {
-          found_in != label and manifest.case_of.get(serial) != label
+          found_in?.name != label and manifest.case_of.get(serial) != label
         }
       })
       and any scan in scans {
-        scan is :sealed(seen, _) and (seen == label or rules.is_on(manifest, label, seen))
+        scan is :sealed(seen, _) and (seen.name == label or rules.is_on(manifest, label, seen.name))
       }
   }
 }
@@ -537,8 +537,8 @@ pub proof fn a_contradicted_barcode_never_settles(
   good_until: Date?,
   with_totals: Bool,
   serial: Code,
-  here: Code?,
-  there: Code?,
+  here: Label?,
+  there: Label?,
   seen: Batch,
   other: Batch,
 ) {

@@ -10,11 +10,13 @@ pub spec fn was_scanned(scans: [Scan], serial: Code) -> Bool {
 }
 
 pub spec fn was_found(scans: [Scan], serial: Code, place: Code?) -> Bool {
-  scans.any(scan => scan is :pack(scanned, found_in, _) and scanned == serial and found_in == place)
+  scans.any(
+    scan => scan is :pack(scanned, found_in, _) and scanned == serial and found_in?.name == place
+  )
 }
 
 pub spec fn was_seen_sealed(scans: [Scan], label: Code) -> Bool {
-  scans.any(scan => scan is :sealed(scanned, _) and scanned == label)
+  scans.any(scan => scan is :sealed(scanned, _) and scanned.name == label)
 }
 
 pub spec fn is_on(manifest: Manifest, label: Code, pallet: Code) -> Bool {
@@ -31,9 +33,10 @@ spec fn disturbs(manifest: Manifest, case: Code, found_in: Code?, label: Code) -
 // Nobody can find a pack in a container, or move a case between pallets, without opening them.
 pub spec fn opens(manifest: Manifest, scan: Scan, label: Code) -> Bool {
   match scan {
-    :sealed(scanned, found_in) => disturbs(manifest, scanned, found_in, label)
-    :opened(scanned, found_in) => scanned == label or disturbs(manifest, scanned, found_in, label)
-    :pack(_, found_in, _) => found_in == label
+    :sealed(scanned, found_in) => disturbs(manifest, scanned.name, found_in?.name, label)
+    :opened(scanned, found_in) =>
+      scanned.name == label or disturbs(manifest, scanned.name, found_in?.name, label)
+    :pack(_, found_in, _) => found_in?.name == label
   }
 }
 
@@ -45,7 +48,7 @@ pub spec fn was_opened(manifest: Manifest, scans: [Scan], label: Code) -> Bool {
 pub spec fn contradicts(manifest: Manifest, scan: Scan, label: Code) -> Bool {
   scan is :pack(serial, found_in, _)
     and manifest.case_of.get(serial) is some(home)
-    and found_in != home
+    and found_in?.name != home
     and (home == label or is_on(manifest, home, label))
 }
 

@@ -1,5 +1,5 @@
 // A small delivery for tests. Each pack is named for its case.
-import ./barcodes { Batch }
+import ./barcodes { Batch, Label }
 import ./codes { Code }
 import ./manifests { Manifest }
 import ./scans { Scan }
@@ -19,9 +19,15 @@ pub const listing = """
 
 pub fn manifest() -> Manifest { manifests.parse(listing) }
 
-// A scan of a pack that gives no lot or date.
-pub fn pack(serial: Code, found_in: Code?) -> Scan { :pack(serial, found_in, Batch {}) }
+fn place(found_in: Code?) -> Label? { Label { name: try found_in } }
 
-// Scans of a label that don't say where it was found.
-pub fn sealed(label: Code) -> Scan { :sealed(label, none) }
-pub fn opened(label: Code) -> Scan { :opened(label, none) }
+// These scans give no lot or date.
+pub fn pack(serial: Code, found_in: Code?) -> Scan { :pack(serial, place(found_in), Batch {}) }
+
+pub fn sealed(name: Code, found_in: Code? = none) -> Scan {
+  :sealed(Label { name }, place(found_in))
+}
+
+pub fn opened(name: Code, found_in: Code? = none) -> Scan {
+  :opened(Label { name }, place(found_in))
+}

@@ -2,16 +2,16 @@
 import csv
 import system
 import unicode
-import ./barcodes { Batch, Pack }
+import ./barcodes { Batch, Label, Pack }
 import ./codes { Code }
 import ./manifests { Kind, Manifest }
 import ./notations { BadBarcode, Notation }
 
 // Only a case can be found on a pallet. Without a found_in, its scan doesn't say where it was.
 pub type Scan =
-  | sealed(label: Code, found_in: Code?)               // a case or a pallet was intact
-  | opened(label: Code, found_in: Code?)               // it was opened, or its seal was broken
-  | pack(serial: Code, found_in: Code?, batch: Batch)  // a loose pack was found in nothing
+  | sealed(label: Label, found_in: Label?)              // a case or a pallet was intact
+  | opened(label: Label, found_in: Label?)              // it was opened, or its seal was broken
+  | pack(serial: Code, found_in: Label?, batch: Batch)  // a loose pack was found in nothing
 
 pub data InvalidRow { line: Int, problem: Problem }
 
@@ -42,9 +42,9 @@ pub fn Problem.message(self) -> Text {
 }
 
 // A pack's serial number that passed for a label would hide a stray pack.
-fn read_label(manifest: Manifest, take code: Code) -> Code {
+fn read_label(manifest: Manifest, take code: Code) -> Label {
   label = manifest.notation.read_label(code) catch cause { fail Problem.bad_barcode(cause) }
-  if manifest.kind_of(label) == :pack { fail Problem.not_a_container(label) }
+  if manifest.kind_of(label.name) == :pack { fail Problem.not_a_container(label.name) }
   label
 }
 
@@ -58,13 +58,13 @@ fn read_pack(manifest: Manifest, take code: Code) -> Pack {
 }
 
 // Reads the code and the found_in of a `sealed` or `opened` row.
-fn read_container(manifest: Manifest, take code: Code, take place: Code?) -> (Code, Code?) {
+fn read_container(manifest: Manifest, take code: Code, take place: Code?) -> (Label, Label?) {
   label = read_label(manifest, code)
   written = take place else return (label, none)
-  if manifest.kind_of(label) == :pallet { fail Problem.pallet_has_place(label) }
+  if manifest.kind_of(label.name) == :pallet { fail Problem.pallet_has_place(label.name) }
   pallet = manifest.notation.read_label(written) catch cause { fail Problem.bad_barcode(cause) }
-  if manifest.kind_of(pallet) is some(kind) and kind != :pallet {
-    fail Problem.not_a_pallet(pallet, kind)
+  if manifest.kind_of(pallet.name) is some(kind) and kind != :pallet {
+    fail Problem.not_a_pallet(pallet.name, kind)
   }
 
   (label, pallet)
@@ -76,7 +76,7 @@ spec fn is_blank(cell: [u8]) -> Bool {
   any written: Text { written.bytes == cell and codes.parse(written) is none }
 }
 
-spec fn holds_label(cell: [u8], label: Code, notation: Notation) -> Bool {
+spec fn holds_label(cell: [u8], label: Label, notation: Notation) -> Bool {
   any written: Text {
     written.bytes == cell and notation.label_in(written) == label
   }
@@ -86,7 +86,7 @@ spec fn holds_pack(cell: [u8], pack: Pack, notation: Notation) -> Bool {
   any written: Text { written.bytes == cell and notation.pack_in(written) == pack }
 }
 
-spec fn holds_place(cell: [u8], found_in: Code?, notation: Notation) -> Bool {
+spec fn holds_place(cell: [u8], found_in: Label?, notation: Notation) -> Bool {
   if found_in is some(label) { holds_label(cell, label, notation) } else { is_blank(cell) }
 }
 
@@ -108,15 +108,15 @@ spec fn Scan.is_written_as(self, word: [u8], code: [u8], place: [u8], notation: 
 // declared pallet on anything, and a case on nothing but a pallet.
 pub spec fn Scan.fits(self, manifest: Manifest) -> Bool {
   match self {
-    :sealed(label, found_in) | :opened(label, found_in) => not manifest.case_of.has(label)
+    :sealed(label, found_in) | :opened(label, found_in) => not manifest.case_of.has(label.name)
       and if found_in is some(pallet) {
-        not manifest.pallets.has(label)
-          and not manifest.cases.has(pallet)
-          and not manifest.case_of.has(pallet)
+        not manifest.pallets.has(label.name)
+          and not manifest.cases.has(pallet.name)
+          and not manifest.case_of.has(pallet.name)
       }
     :pack(serial, found_in, _) => not manifest.cases.has(serial)
       and not manifest.pallets.has(serial)
-      and not (found_in is some(label) and manifest.case_of.has(label))
+      and not (found_in is some(label) and manifest.case_of.has(label.name))
   }
 }
 

@@ -62,7 +62,7 @@ test "refuses a label that's scanned as a pack, and a pack that's used as a labe
 test "a case may be found on a pallet, and either may be undeclared" {
   (case, pallet) = (each("A", "Y"), each("P", "Z"))
   expect read_scans(header + "sealed,{case}, {pallet} \nopened,{case},{pallet}")
-    == [:sealed(case, pallet), :opened(case, pallet)]
+    == [sealed(case, pallet), opened(case, pallet)]
 }
 
 test "refuses a pallet with a found_in, and a case that's found in a case or a pack" {

@@ -1,4 +1,5 @@
 // Decides which cases can still be trusted, and from that what became of each pack.
+import ./barcodes { Label }
 import ./codes { Code }
 import ./manifests { Manifest }
 import ./rules
@@ -25,33 +26,33 @@ data Evidence {
 }
 
 // Returns the case that the pack should have been in, if it was found anywhere else.
-pub fn strayed_from(manifest: Manifest, serial: Code, found_in: Code?) -> Code? {
+pub fn strayed_from(manifest: Manifest, serial: Code, found_in: Label?) -> Code? {
   home = try manifest.case_of.get(serial)
-  if found_in == home { none } else { home }
+  if found_in?.name == home { none } else { home }
 }
 
 // A case can't have left one pallet for another unless both were opened.
-fn Evidence.add_place(edit self, manifest: Manifest, case: Code, found_in: Code?) {
+fn Evidence.add_place(edit self, manifest: Manifest, case: Label, found_in: Label?) {
   pallet = found_in else return
-  home = manifest.cases.get(case)?.pallet
-  if home == pallet { return }
-  @opened.add(pallet)
+  home = manifest.cases.get(case.name)?.pallet
+  if home == pallet.name { return }
+  @opened.add(pallet.name)
   if home is some(declared) { @opened.add(declared) }
 }
 
 fn Evidence.add(edit self, manifest: Manifest, scan: Scan) {
   match scan {
     :sealed(label, found_in) => {
-      @sealed.add(label)
+      @sealed.add(label.name)
       @add_place(manifest, label, found_in)
     }
     :opened(label, found_in) => {
-      @opened.add(label)
+      @opened.add(label.name)
       @add_place(manifest, label, found_in)
     }
     :pack(serial, found_in, _) => {
       @scanned_packs.add(serial)
-      if found_in is some(label) { @opened.add(label) }
+      if found_in is some(label) { @opened.add(label.name) }
       if strayed_from(manifest, serial, found_in) is some(home) {
         @lost_a_pack.add(home)
         if manifest.cases[home].pallet is some(pallet) { @lost_a_pack.add(pallet) }
@@ -200,18 +201,18 @@ pub proof fn no_inference_beside_a_scanned_pack(
 pub proof fn no_inference_from_a_stray_cases_pallets(
   manifest: Manifest,
   scans: [Scan],
-  stray: Code,
-  found_on: Code,
+  stray: Label,
+  found_on: Label,
   unseen: Code,
   case: Code,
   pallet: Code,
 ) {
   require scans.has(:sealed(stray, found_on)) or scans.has(:opened(stray, found_on))
-  require manifest.cases.get(stray)?.pallet != found_on
-  require pallet == found_on or manifest.cases.get(stray)?.pallet == pallet
+  require manifest.cases.get(stray.name)?.pallet != found_on.name
+  require pallet == found_on.name or manifest.cases.get(stray.name)?.pallet == pallet
   require manifest.case_of.get(unseen) == case, manifest.cases.get(case)?.pallet == pallet
   claim if reconcile(manifest, scans).packs.get(unseen) == :inferred {
-    scans.any(scan => scan is :sealed(seen, _) and seen == case)
+    scans.any(scan => scan is :sealed(seen, _) and seen.name == case)
   }
 }
 

@@ -51,18 +51,18 @@ test "an undeclared pack is unexpected once, and costs no other case its trust" 
 }
 
 test "a case on its own pallet changes no standing, and doesn't vouch for that pallet" {
-  expect standings([:sealed("A", "P")]) == [:sealed, :not_seen, :not_seen, :not_seen]
-  expect standings([sealed("P"), :opened("A", "P")])
+  expect standings([sealed("A", "P")]) == [:sealed, :not_seen, :not_seen, :not_seen]
+  expect standings([sealed("P"), opened("A", "P")])
     == [:opened, :on_sealed_pallet, :not_seen, :not_seen]
 }
 
 test "a case that's declared on no pallet, or not at all, opens the one that it's found on" {
-  scans: List<Scan> = [sealed("P"), sealed("Q"), sealed("D"), :sealed(each("D", "Z"), "Q")]
+  scans: List<Scan> = [sealed("P"), sealed("Q"), sealed("D"), sealed(each("D", "Z"), "Q")]
   expect standings(scans) == [:on_sealed_pallet, :on_sealed_pallet, :on_doubtful_pallet, :sealed]
 }
 
 test "a case that was found off its pallet stays a stray, even if it's also found on it" {
-  scans: List<Scan> = [sealed("P"), :sealed("A", "Z"), :sealed("A", "P"), sealed("P")]
+  scans: List<Scan> = [sealed("P"), sealed("A", "Z"), sealed("A", "P"), sealed("P")]
   expect standings(scans) == [:sealed, :on_doubtful_pallet, :not_seen, :not_seen]
   expect reconcile(sample.manifest(), scans).undeclared_opened == ["Z"]
 }
