@@ -26,12 +26,14 @@ type Below4 = Int where 0 <= it < 4
 // What's printed on a pack or a label, beside its name.
 data Print { lot: Below3? = none, expiry: Below4? = none }
 
-// `scanned` has a Print for each of the first steps. The other steps give no lot or date.
+// `on_labels` has the manifest's Print for each of the first labels. `scanned` has one for the code
+// of each of the first steps, and `places` for its found_in. The rest give no lot or date.
 data Printed {
   delivery: Delivery,
   declared: [Print; 5],
+  on_labels: List<Print>,
   scanned: List<Print>,
-  on_labels: Print,
+  places: List<Print>,
   good_until: Below4?,
 }
 
@@ -60,10 +62,12 @@ fn Print.barcode(self, take fields: List<(Str, Text)>, edit seed: u64) -> Text {
   spell(fields, seed)
 }
 
+fn print_at(prints: [Print], at: Int) -> Print { prints.get(at) else Print {} }
+
 fn Printed.report(self, first_seed: u64, with_totals: Bool = false) -> Report {
   var listing = @delivery.listing(), rows = "scan,code,found_in\n", seed = first_seed
   for label in Label.all {
-    code = @on_labels.barcode(label_fields(label), edit seed)
+    code = print_at(@on_labels, Int(label)).barcode(label_fields(label), edit seed)
     listing = listing.replace("\"{label.name}\"", json.encode(code))
   }
 
@@ -73,9 +77,9 @@ fn Printed.report(self, first_seed: u64, with_totals: Bool = false) -> Report {
   }
 
   for at, row in @delivery.rows() {
-    print = @scanned.get(at) else Print {}
     var cells = List<Text>()
     for cell in row.trim().split(',') {
+      print = print_at(if cells.size == 2 { @places } else { @scanned }, at)
       cells.push(
         if Serial.from_name(cell) is some(serial) {
           print.barcode(pack_fields(serial), edit seed)
@@ -96,25 +100,47 @@ fn Printed.report(self, first_seed: u64, with_totals: Bool = false) -> Report {
 }
 
 // The manifest's comes first, and then those of the scans.
-fn Printed.prints_of(self, serial: Serial) -> List<Print> {
-  var prints: List<Print> = [@declared.get(Int(serial)) else Print {}]
+fn Printed.own_prints(self, serial: Serial) -> List<Print> {
+  var prints: List<Print> = [print_at(@declared, Int(serial))]
   for at, step in @delivery.steps {
     if step is :in_its_case(scanned) | :found(scanned, _) and scanned == serial {
-      prints.push(@scanned.get(at) else Print {})
+      prints.push(print_at(@scanned, at))
     }
   }
 
   prints
 }
 
+fn Printed.prints_on(self, label: Label) -> List<Print> {
+  var prints: List<Print> = [print_at(@on_labels, Int(label))]
+  for at, row in @delivery.rows() {
+    cells = row.trim().split(',').list()
+    if cells[1] == label.name { prints.push(print_at(@scanned, at)) }
+    if cells[2] == label.name { prints.push(print_at(@places, at)) }
+  }
+
+  prints
+}
+
+// Those on the labels of the case and the pallet that the pack is declared in.
+fn Printed.label_prints(self, serial: Serial) -> List<Print> {
+  case = @delivery.home(serial) else return []
+  pallet = @delivery.pallet(case) else return @prints_on(case)
+  @prints_on(case) + @prints_on(pallet)
+}
+
+fn Printed.prints_of(self, serial: Serial) -> List<Print> {
+  @own_prints(serial) + @label_prints(serial)
+}
+
 fn Printed.lots_of(self, serial: Serial) -> List<Text> {
-  lots.filter(lot => @prints_of(serial).any(print => print.lot is some(at) and lots[at] == lot))
+  prints = @prints_of(serial)
+  lots.filter(lot => prints.any(print => print.lot is some(at) and lots[at] == lot))
 }
 
 fn Printed.dates_of(self, serial: Serial) -> List<Text> {
-  days.filter(
-    day => @prints_of(serial).any(print => print.expiry is some(at) and expiries[at].1 == day)
-  )
+  prints = @prints_of(serial)
+  days.filter(day => prints.any(print => print.expiry is some(at) and expiries[at].1 == day))
 }
 
 fn Printed.packs(self) -> List<Serial> {
@@ -151,8 +177,9 @@ fn Printed.short_dated(self) -> List<Text> {
 }
 
 fn Printed.booked_lot(self, serial: Serial) -> Text? {
-  prints = @prints_of(serial)
-  at = try (prints[1..].filter_map(print => print.lot).min() else prints[0].lot)
+  prints = @own_prints(serial)
+  own = prints[1..].filter_map(print => print.lot).min() else prints[0].lot
+  at = try (own else @label_prints(serial).filter_map(print => print.lot).min())
   lots[at]
 }
 
@@ -214,7 +241,9 @@ test "a delivery is held by a mismatch or a short date, and by no other lot or d
   var opened = Printed { ..printed, delivery: Delivery { ..printed.delivery, steps } }
   if is_mostly_alike {
     opened.declared = [printed.declared[0]; 5]
+    opened.on_labels.truncate(1)
     opened.scanned.truncate(1)
+    opened.places.truncate(1)
   }
 
   expect opened.report(seed).is_settled()

@@ -30,7 +30,7 @@ const pallet_labels: [Label] = [:q, :p]
 const undeclared_labels: [Label] = [:y, :z]  // in alphabetical order
 
 pub fn Delivery.home(self, serial: Serial) -> Label? { try @homes.get(Int(serial)) }
-fn Delivery.pallet(self, label: Label) -> Label? { try (try @pallets.get(Int(label))) }
+pub fn Delivery.pallet(self, label: Label) -> Label? { try (try @pallets.get(Int(label))) }
 
 fn Delivery.sightings(self) -> List<(Serial, Label?)> {
   @steps.filter_map(step => match step {

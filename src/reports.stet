@@ -556,6 +556,43 @@ pub proof fn a_contradicted_barcode_never_settles(
   prove if other.expiry is some(date) { rules.has_date(manifest, scans, serial, date) }
 }
 
+// The harm: the pharmacy is told that it's done, while a pack's barcode contradicts the label of
+// its case or its pallet.
+pub proof fn a_contradicted_label_never_settles(
+  manifest: Manifest,
+  scans: [Scan],
+  good_until: Date?,
+  with_totals: Bool,
+  serial: Code,
+  place: Label?,
+  own: Batch,
+  label: Label,
+) {
+  require manifest.notation == :gs1, rules.is_under_label(manifest, scans, serial, label)
+  require manifest.batch_of.get(serial) == own or scans.has(:pack(serial, place, own))
+  claim if build(manifest, scans, good_until, with_totals) returns report and report.is_settled() {
+    (own.lot is none or label.batch.lot is none or own.lot == label.batch.lot)
+      and (own.expiry is none or label.batch.expiry is none or own.expiry == label.batch.expiry)
+  }
+}
+
+// The harm: the pharmacy is told that it's done, and shelves a pack from a case or a pallet whose
+// label says that it's too old.
+pub proof fn an_expired_label_never_settles(
+  manifest: Manifest,
+  scans: [Scan],
+  good_until: Date,
+  with_totals: Bool,
+  serial: Code,
+  label: Label,
+) {
+  require manifest.notation == :gs1, rules.is_under_label(manifest, scans, serial, label)
+  require label.batch.expiry is some(date) and date < good_until
+  claim if build(manifest, scans, good_until, with_totals) returns report {
+    not report.is_settled()
+  }
+}
+
 // The harm: the pharmacy is told that it's done, and shelves old stock from a case that it never
 // opened.
 pub proof fn settling_vouches_for_each_unseen_date(

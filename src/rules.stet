@@ -1,6 +1,7 @@
 // The words that the claims use, each defined straight from the manifest and the list of scans.
 // None of this runs, and it shares nothing with the code that it judges.
 import time { Date }
+import ./barcodes { Label }
 import ./codes { Code }
 import ./manifests { Manifest }
 import ./scans { Scan }
@@ -99,6 +100,18 @@ pub spec fn is_possible_copy(scans: [Scan], serial: Code) -> Bool {
       here != there and was_found(scans, serial, here) and was_found(scans, serial, there)
     }
   }
+}
+
+// The label of the pack's declared case or pallet was read with this lot and date, from the
+// manifest or from either cell of a scan.
+pub spec fn is_under_label(manifest: Manifest, scans: [Scan], serial: Code, label: Label) -> Bool {
+  manifest.case_of.get(serial) is some(case)
+    and (label.name == case or is_on(manifest, case, label.name))
+    and (manifest.batch_on.get(label.name) == label.batch or scans.any(scan => match scan {
+      :sealed(scanned, found_in) | :opened(scanned, found_in) =>
+        scanned == label or found_in == label
+      :pack(_, found_in, _) => found_in == label
+    }))
 }
 
 // The manifest or one of the pack's scans gives it this lot.
