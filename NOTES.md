@@ -2,11 +2,7 @@
 
 ## Open questions about the spec
 
-- **Which lot should `--totals` use for a pack that we scanned with two different lots?** The ticket
-  says "the lot that we scanned on it", as if there were one. The pack has to count once (rule 1),
-  and the order of the scans mustn't matter (rule 6). So it goes under the scanned lot that comes
-  first, character by character, even if the manifest agrees with another. It's a mismatch too, so
-  the delivery is held, and the report shows all its lots.
+None.
 
 ## Rules that must always hold
 
@@ -29,16 +25,20 @@
 11. With `--gs1`, how a barcode is spelled never changes the report, and packs that differ in product
     or serial are never taken for one. A code that isn't a valid barcode stops the report.
 12. With `--gs1`, the mismatches are exactly the packs, declared or scanned, to which the manifest
-    and the scans together give two different lots or two different dates. A label gives none.
+    and the scans together give two different lots or two different dates. A label gives its own
+    to every pack that's declared in or on it, and to no other.
 13. With `--good-until`, the short-dated packs are exactly those, declared or scanned, whose earliest
     date is before that day, or that have no date.
 14. Without `--gs1`, no code is read as a barcode, and the report says nothing of lots or dates.
 15. With `--totals`, each pack counts in exactly one row, under its own status. That's the row of its
-    product and of a lot that we scanned on it, or else the manifest's lot, or else no lot. So packs
-    of different products never share a row, and no row is all zeros.
+    product and of a lot that we scanned on it, or else the manifest's lot, or else one of its
+    labels', or else no lot. Of several, it's the one that sorts first. So packs of different
+    products never share a row, and no row is all zeros.
 16. `--totals` changes nothing else in the report, nor the exit code. Without it, there are no totals.
 17. Once a case is found on a pallet other than its own, no pack is inferred from either pallet's
     label.
+18. A delivery never exits with 0 if a pack's lot or date differs from that of its declared case's or
+    pallet's label, or if such a label's date is before `--good-until`.
 
 ## Other rules
 
@@ -61,6 +61,9 @@
   raw one's prefix.
 - A field is repeated even if both values are the same. 710 to 715 are six different fields.
 - A `(00)` code that's given as a pack is refused as a bad barcode, declared or not.
+- A label's lot and date count only through its declared packs. So an expired label on an empty case
+  holds nothing, and a pallet's lot makes a mismatch of every pack on it that has another, even of
+  another product.
 - Day 00 and the month's last day are one date. Lots ascend character by character, so `L10` comes
   before `L8`.
 - A pack that was scanned both in its own case and elsewhere still counts as having strayed, since

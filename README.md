@@ -89,9 +89,8 @@ with exit code 0. Check that your scanner and your spreadsheet keep character 29
 
 A pack has 01 and 21, without 00. A label is like that, or has 00 and neither of those. These fields
 alone give its *name*, `(01)…(21)…` or `(00)…`, which every rule, order and report uses. So one serial
-under two products is two packs, and a pack that's declared in two spellings is declared twice. A
-label's lot and date must be valid, but are ignored. Anything else, such as an unknown or repeated
-field, refuses the file.
+under two products is two packs, and a pack that's declared in two spellings is declared twice.
+Anything else, such as an unknown or repeated field, refuses the file.
 
 ## What it decides
 
@@ -116,8 +115,11 @@ falsified, so it holds the delivery. If it was a slip, correct the row.
     Possible copies (1)
       S51  found loose, in C1, in C5
 
-With `--gs1`, a pack's lots and dates are all those that the manifest and its scans give. A pack,
-declared or not, with two different lots or two different dates is a *mismatch*, and may be
+With `--gs1`, a pack's lots and dates are all those on its own barcode, and on the labels of the case
+and the pallet that it's declared in. That goes for the manifest and for every scan, `found_in`
+included. A pack takes nothing from a container that it was only found in.
+
+A pack, declared or not, with two different lots or two different dates is a *mismatch*, and may be
 falsified. With `--good-until 2027-06-30`, which needs `--gs1`, a pack of any status is *short-dated*
 if its earliest date is before that day, or it has no date. Either holds the delivery, and changes
 no status or standing.
@@ -149,10 +151,10 @@ changes nothing else, nor the exit code.
       05012345678900  no lot  0 confirmed   0 inferred  0 missing  1 unexpected
 
 A pack's product is its field 01. It goes under the lot that was scanned on it, or else the one that
-the manifest gives it, or else `no lot`. If it was scanned with several lots, it's a mismatch, and
-counts once, under the one that sorts first. Labels' lots and all dates make no difference. Rows go
-by product and then by lot, character by character, with a product's `no lot` last. No row is all
-zeros.
+the manifest gives it, or else the lot on its declared case's or pallet's label, or else `no lot`. If
+it was scanned with several lots, or its labels have several, it's a mismatch, and counts once. Of
+those lots, the one that sorts first is used. Dates make no difference. Rows go by product and then
+by lot, character by character, with a product's `no lot` last. No row is all zeros.
 
 In JSON, `totals` is there only with `--totals`. `lot` is left out where there's none.
 
@@ -164,7 +166,7 @@ Proved:
 
 - **Nothing in the files is lost.** Each pack in the manifest is kept in its own case, and each case
   on its own pallet. Each line below a scan file's header is empty, or is read as one scan, just as
-  it's written. Nothing is added. With `--gs1`, each code is kept by its name, and each pack with the
+  it's written. Nothing is added. With `--gs1`, each pack and label is kept by its name, with the
   lot and date that its barcode gives.
 - **These mistakes always stop the report:** a blank code, a code that's declared twice, a manifest
   with no packs, a declared label that's scanned as a pack or the reverse, a declared pallet with a
@@ -183,6 +185,8 @@ Proved:
 - **The mismatches and short-dated packs are exactly those defined above,** scanned or not. A mismatch
   has all of its lots and dates, and a short-dated pack its declared case and earliest date. Without
   `--gs1`, no code is read as a barcode, and the report has neither list.
+- **A delivery never exits with 0 if a pack's lot or date differs from that of its declared case's or
+  pallet's label,** or if such a label's date is before `--good-until`.
 - **The totals are exactly those defined above,** in that order, with one row for each product and
   lot that has a pack. A row counts only packs of its own product, and each column adds up to the
   number of packs with that status. There are totals only with `--totals`, which changes nothing
@@ -194,14 +198,15 @@ Proved:
   Unexpected packs, undeclared labels, mismatches, short-dated packs, possible copies and surprises
   go by their codes. Lots and dates ascend.
 - **Repeating a scan, or reordering the scans, changes nothing in the report,** not even the order of
-  a list. A pack's scan is a repeat only if it gives the same place, lot and date.
+  a list. A scan is a repeat only if it gives the same place, lots and dates.
 - **Exit code 0 means settled.** Once the report is written, the code is 0 if every declared pack was
   scanned or is in a trusted case, every declared case was opened or is trusted, nothing undeclared
   was scanned, no serial number was scanned in two places, and no pack is a mismatch or short-dated.
   Otherwise it's 1. If reading a file or writing the report fails, it's 2.
 - **After a 0, each pack that nobody scanned was declared in an unopened case that was seen sealed,**
   by its own label or its pallet's. No pack of that case was scanned anywhere. With `--good-until`,
-  the manifest also gives the pack a date no earlier than that day.
+  it also has a date no earlier than that day: its own in the manifest, or else one from the label of
+  its case or pallet.
 
 The proofs rely on Stet's libraries to read files, to parse JSON, CSV and dates, and to trim spaces.
 They stop at the report's contents, before it's printed, and say nothing of a run that panics or

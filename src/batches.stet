@@ -2,6 +2,7 @@
 import time { Date }
 import ./barcodes { Batch }
 import ./codes { Code }
+import ./labels
 import ./manifests { Manifest }
 import ./rules
 import ./scans { Scan }
@@ -12,8 +13,8 @@ pub data Mismatch { serial: Code, lots: List<Text>, dates: List<Date> }
 // `date` is the pack's earliest.
 pub data ShortDated { serial: Code, declared_in: Code?, date: Date? }
 
-// All that the manifest and the scans give for one pack. Repeats are kept, since searching for them
-// would be slow for a pack with many lots.
+// All that the manifest and the scans give for one pack, or for its case and its pallet. Repeats
+// are kept, since searching for them would be slow for a pack with many lots.
 type Given { lots: List<Text> = [], dates: List<Date> = [] }
 
 fn Given.add(edit self, batch: Batch) {
@@ -26,36 +27,57 @@ fn Given.add(edit self, batch: Batch) {
   if batch.expiry is some(date) { @dates.push(date) }
 }
 
-spec fn Given.is_all_of(self, manifest: Manifest, scans: [Scan], serial: Code) -> Bool {
+// It has the pack's own from the scans that are `done`, and its labels' from all the scans.
+spec fn Given.is_all_of(
+  self,
+  manifest: Manifest,
+  done: [Scan],
+  scans: [Scan],
+  serial: Code,
+) -> Bool {
   (every lot: Text {
-    @lots.has(lot) == rules.has_lot(manifest, scans, serial, lot)
+    @lots.has(lot)
+      == (rules.has_own_lot(manifest, done, serial, lot)
+        or rules.takes_lot(manifest, scans, serial, lot))
   })
     and every date: Date {
-      @dates.has(date) == rules.has_date(manifest, scans, serial, date)
+      @dates.has(date)
+        == (rules.has_own_date(manifest, done, serial, date)
+          or rules.takes_date(manifest, scans, serial, date))
     }
 }
 
 // There's an entry for each pack that was declared or scanned, with its lots and dates.
-spec fn are_gathered(packs: Map<Code, Given>, manifest: Manifest, scans: [Scan]) -> Bool {
+spec fn are_gathered(
+  packs: Map<Code, Given>,
+  manifest: Manifest,
+  done: [Scan],
+  scans: [Scan],
+) -> Bool {
   (every serial: Code {
-    packs.has(serial) == (manifest.case_of.has(serial) or rules.was_scanned(scans, serial))
-  }) and every serial, given in packs { given.is_all_of(manifest, scans, serial) }
+    packs.has(serial) == (manifest.case_of.has(serial) or rules.was_scanned(done, serial))
+  }) and every serial, given in packs { given.is_all_of(manifest, done, scans, serial) }
 }
 
 fn gather(manifest: Manifest, scans: [Scan]) -> Map<Code, Given> {
-  claim are_gathered(result, manifest, scans)
+  claim are_gathered(result, manifest, scans, scans)
 
+  on_labels = labels.gather(manifest, scans)
   var packs = Map<Code, Given>()
-  for serial, _ in manifest.case_of {
-    invariant every done, given in packs { given.is_all_of(manifest, scans[..0], done) }
+  for serial, case in manifest.case_of {
+    invariant every done, given in packs { given.is_all_of(manifest, scans[..0], scans, done) }
 
-    var given = Given {}
+    var given = Given {
+      lots: on_labels.lots_for(manifest, case),
+      dates: on_labels.dates_for(manifest, case),
+    }
+
     if manifest.batch_of.get(serial) is some(batch) { given.add(batch) }
     packs[serial] = given
   }
 
   for at, scan in scans {
-    invariant are_gathered(packs, manifest, scans[..at])
+    invariant are_gathered(packs, manifest, scans[..at], scans)
 
     :pack(serial, _, batch) = scan else continue
     packs.get_or_insert(serial, Given {}).add(batch)

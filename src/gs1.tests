@@ -43,6 +43,9 @@ test "a barcode goes by its name, however each side spells it" with scenarios {
   stdout = """
     Packs: 2 confirmed, 3 inferred, 0 missing, 0 unexpected
 
+    Mismatches (1)
+      (01)05012345678900(21)A5  lot L7, L9  expires 2020-01-31
+
     Trusted cases (2)
       (00)050123450000000022    on (00)350123450000000016  0 missing  on a sealed pallet
       (01)15012345678907(21)K1  no pallet                  0 missing  seen sealed
@@ -57,7 +60,7 @@ test "a barcode goes by its name, however each side spells it" with scenarios {
       (01)05012345678900(21)A5  declared in (01)15012345678907(21)K1
 
     """
-  expect_result("--gs1", five_packs, rows, CommandResult { exit_code: 0, stdout })
+  expect_result("--gs1", five_packs, rows, CommandResult { exit_code: 1, stdout })
 }
 
 test "a bad barcode in a scan is refused, with its line" with scenarios {
@@ -138,7 +141,7 @@ test "a mismatch holds the delivery" with scenarios {
 
     Mismatches (2)
       (01)05012345678900(21)A1  lot L7, L8  expires 2027-07-31
-      (01)05012345678900(21)A5  no lot      expires 2027-12-31, 2028-01-31
+      (01)05012345678900(21)A5  lot L7      expires 2020-01-31, 2027-12-31, 2028-01-31
 
     Trusted cases (1)
       (00)050123450000000022  on (00)350123450000000016  0 missing  on a sealed pallet
@@ -165,16 +168,19 @@ test "an undeclared pack can be a mismatch, but a label can't" with scenarios {
 
   scenarios.run(main.main, autostart: false, () => {
     expect run("--gs1", five_packs, rows).stdout.contains(
-      "\nMismatches (1)\n  (01)05012345678900(21)B  lot L\\u\{5c}, l\\u\{5c}  no date\n\n"
+      "\nMismatches (2)\n"
+        + "  (01)05012345678900(21)A5  lot L1, L2, L7, L9    expires 2020-01-31, 2030-01-01, 2030-02-02\n"
+        + "  (01)05012345678900(21)B   lot L\\u\{5c}, l\\u\{5c}  no date\n\n"
     )
     expect run("--gs1 --json", five_packs, rows).stdout.contains(
-      `"mismatches":[{"serial":"(01)05012345678900(21)B","lots":["L\\","l\\"],"dates":[]}],`
+      `"mismatches":[{"serial":"(01)05012345678900(21)A5","lots":["L1","L2","L7","L9"],`
+        + `"dates":["2020-01-31","2030-01-01","2030-02-02"]},`
+        + `{"serial":"(01)05012345678900(21)B","lots":["L\\","l\\"],"dates":[]}],`
     )
   })
 }
 
-test "a stray pack costs its case its trust, and JSON has both lists though they're empty"
-    with scenarios {
+test "a stray pack costs its case its trust, and JSON has a list though it's empty" with scenarios {
   rows = [
     "sealed,]C100350123450000000016,",
     "sealed,]C1011501234567890710L9\u{1d}21K1,",
@@ -185,7 +191,9 @@ test "a stray pack costs its case its trust, and JSON has both lists though they
 
   stdout = [
     `{"cases_to_open":["(00)050123450000000022"],"cases_to_find":[],"undeclared_labels":[],`,
-    `"mismatches":[],"short_dated":[],"possible_copies":[{"serial":"(01)04006381333931(21)A1",`,
+    `"mismatches":[{"serial":"(01)05012345678900(21)A5","lots":["L7","L9"],`,
+    `"dates":["2020-01-31"]}],`,
+    `"short_dated":[],"possible_copies":[{"serial":"(01)04006381333931(21)A1",`,
     `"loose":true,"found_in":["(00)050123450000000015"]}],`,
     `"surprises":[{"serial":"(01)04006381333931(21)A1","declared_in":"(00)050123450000000022"},`,
     `{"serial":"(01)04006381333931(21)A1","declared_in":"(00)050123450000000022",`,
@@ -209,9 +217,12 @@ test "a short-dated pack holds the delivery, although its case is sealed" with s
   stdout = """
     Packs: 0 confirmed, 5 inferred, 0 missing, 0 unexpected
 
+    Mismatches (1)
+      (01)05012345678900(21)A5  lot L7, L9  expires 2020-01-31
+
     Short-dated packs (2)
       (01)05012345678900(21)A2  declared in (00)050123450000000015    expires 2027-05-31
-      (01)05012345678900(21)A5  declared in (01)15012345678907(21)K1  no date
+      (01)05012345678900(21)A5  declared in (01)15012345678907(21)K1  expires 2020-01-31
 
     Trusted cases (3)
       (00)050123450000000015    on (00)350123450000000016  0 missing  on a sealed pallet
@@ -251,7 +262,8 @@ test "mismatches and short-dated packs of every status, as JSON" with scenarios 
     `"declared_in":"(00)050123450000000015","date":"2027-06-30"},`,
     `{"serial":"(01)05012345678900(21)A2","declared_in":"(00)050123450000000015",`,
     `"date":"2027-05-31"},{"serial":"(01)05012345678900(21)A5",`,
-    `"declared_in":"(01)15012345678907(21)K1"},{"serial":"(01)05012345678900(21)A9"}],`,
+    `"declared_in":"(01)15012345678907(21)K1","date":"2020-01-31"},`,
+    `{"serial":"(01)05012345678900(21)A9"}],`,
     `"possible_copies":[],"surprises":[{"serial":"(01)05012345678900(21)A8",`,
     `"found_in":"(00)050123450000000015"},{"serial":"(01)05012345678900(21)A9",`,
     `"found_in":"(00)050123450000000015"}],`,
@@ -282,12 +294,13 @@ test "the two sections come just before the possible copies" with scenarios {
     Undeclared labels (1)
       (00)050123450000000039
 
-    Mismatches (1)
+    Mismatches (2)
+      (01)05012345678900(21)A5  lot L7, L9  expires 2020-01-31
       (01)05012345678900(21)A9  lot L1, L2  no date
 
     Short-dated packs (3)
       (01)05012345678900(21)A2  declared in (00)050123450000000015    expires 2027-05-31
-      (01)05012345678900(21)A5  declared in (01)15012345678907(21)K1  no date
+      (01)05012345678900(21)A5  declared in (01)15012345678907(21)K1  expires 2020-01-31
       (01)05012345678900(21)A9  not declared                          no date
 
     Possible copies (1)
@@ -300,9 +313,10 @@ test "the two sections come just before the possible copies" with scenarios {
 test "a pack is good on its last day, and a scan can give the date" with scenarios {
   (day, exit_code) =
     each(("1999-12-31", 0), ("2027-05-31", 0), ("2027-06-01", 1), ("9999-12-31", 1))
+  listing = five_packs.replace("K1(10)L7(17)200100", "K1")
   rows = all_sealed + ["pack,01050123456789001799120021A5,011501234567890721K1"]
   scenarios.run(main.main, autostart: false, () => {
-    expect run("--gs1 --good-until {day}", five_packs, rows).exit_code == exit_code
+    expect run("--gs1 --good-until {day}", listing, rows).exit_code == exit_code
   })
 }
 
@@ -500,7 +514,8 @@ test "a mismatch is totalled under the lot that we scanned" with scenarios {
   expect_result("--gs1 --totals", listing, rows, CommandResult { exit_code: 1, stdout })
 }
 
-test "dates and a label's lot make no difference to the totals" with scenarios {
+test "dates make no difference to the totals, and a label's lot stands in for a pack's"
+    with scenarios {
   listing = `{"cases": [{"label": "(01)15012345678907(21)C1(10)L7",`
     + ` "packs": ["(01)05012345678900(21)A1(10)L7(17)270500",`
     + ` "(01)05012345678900(21)A2(10)L7(17)280100", "(01)05012345678900(21)A3(17)280100"]}]}`
@@ -510,8 +525,7 @@ test "dates and a label's lot make no difference to the totals" with scenarios {
     `{"cases_to_open":[],"cases_to_find":[],"undeclared_labels":[],"mismatches":[],`,
     `"short_dated":[{"serial":"(01)05012345678900(21)A1",`,
     `"declared_in":"(01)15012345678907(21)C1","date":"2027-05-31"}],"possible_copies":[],`,
-    `"surprises":[],"totals":[{"product":"05012345678900","lot":"L7","confirmed":0,"inferred":2,`,
-    `"missing":0,"unexpected":0},{"product":"05012345678900","confirmed":0,"inferred":1,`,
+    `"surprises":[],"totals":[{"product":"05012345678900","lot":"L7","confirmed":0,"inferred":3,`,
     `"missing":0,"unexpected":0}],"cases":{"(01)15012345678907(21)C1":{"standing":"sealed",`,
     `"missing_packs":0}},"confirmed":[],"inferred":["(01)05012345678900(21)A1",`,
     `"(01)05012345678900(21)A2","(01)05012345678900(21)A3"],"missing":[],"unexpected":[]}`,

@@ -574,6 +574,12 @@ pub proof fn a_contradicted_label_never_settles(
     (own.lot is none or label.batch.lot is none or own.lot == label.batch.lot)
       and (own.expiry is none or label.batch.expiry is none or own.expiry == label.batch.expiry)
   }
+
+  // All four are among what the rules compare.
+  prove if own.lot is some(lot) { rules.has_lot(manifest, scans, serial, lot) }
+  prove if label.batch.lot is some(lot) { rules.has_lot(manifest, scans, serial, lot) }
+  prove if own.expiry is some(date) { rules.has_date(manifest, scans, serial, date) }
+  prove if label.batch.expiry is some(date) { rules.has_date(manifest, scans, serial, date) }
 }
 
 // The harm: the pharmacy is told that it's done, and shelves a pack from a case or a pallet whose
@@ -605,9 +611,13 @@ pub proof fn settling_vouches_for_each_unseen_date(
   require manifest.notation == :gs1, manifest.case_of.has(unseen)
   require not rules.was_scanned(scans, unseen)
   claim if build(manifest, scans, good_until, with_totals) returns report and report.is_settled() {
-    manifest.batch_of.get(unseen) is some(batch)
-      and batch.expiry is some(date)
-      and date >= good_until
+    if manifest.batch_of.get(unseen)?.expiry is some(date) {
+      date >= good_until
+    } else {
+      any date: Date {
+        rules.takes_date(manifest, scans, unseen, date) and date >= good_until
+      }
+    }
   }
 }
 

@@ -114,19 +114,68 @@ pub spec fn is_under_label(manifest: Manifest, scans: [Scan], serial: Code, labe
     }))
 }
 
-// The manifest or one of the pack's scans gives it this lot.
-pub spec fn has_lot(manifest: Manifest, scans: [Scan], serial: Code, lot: Text) -> Bool {
+// The scan has a label that passes the test, as its code or as its found_in.
+spec fn has_label(scan: Scan, wanted: fn(Label) -> Bool) -> Bool {
+  match scan {
+    :sealed(label, found_in) | :opened(label, found_in) =>
+      wanted(label) or (found_in is some(pallet) and wanted(pallet))
+    :pack(_, found_in, _) => found_in is some(label) and wanted(label)
+  }
+}
+
+// The manifest or a scan has the label with this lot.
+pub spec fn label_has_lot(manifest: Manifest, scans: [Scan], label: Code, lot: Text) -> Bool {
+  (manifest.batch_on.get(label) is some(declared) and declared.lot == lot)
+    or scans.any(scan => has_label(scan, seen => seen.name == label and seen.batch.lot == lot))
+}
+
+pub spec fn label_has_date(manifest: Manifest, scans: [Scan], label: Code, date: Date) -> Bool {
+  (manifest.batch_on.get(label) is some(declared) and declared.expiry == date)
+    or scans.any(scan => has_label(scan, seen => seen.name == label and seen.batch.expiry == date))
+}
+
+// The packs that are declared in the case take this lot from its label or its pallet's.
+pub spec fn gives_lot(manifest: Manifest, scans: [Scan], case: Code, lot: Text) -> Bool {
+  label_has_lot(manifest, scans, case, lot)
+    or (manifest.cases.get(case)?.pallet is some(pallet)
+      and label_has_lot(manifest, scans, pallet, lot))
+}
+
+pub spec fn gives_date(manifest: Manifest, scans: [Scan], case: Code, date: Date) -> Bool {
+  label_has_date(manifest, scans, case, date)
+    or (manifest.cases.get(case)?.pallet is some(pallet)
+      and label_has_date(manifest, scans, pallet, date))
+}
+
+pub spec fn takes_lot(manifest: Manifest, scans: [Scan], serial: Code, lot: Text) -> Bool {
+  manifest.case_of.get(serial) is some(case) and gives_lot(manifest, scans, case, lot)
+}
+
+pub spec fn takes_date(manifest: Manifest, scans: [Scan], serial: Code, date: Date) -> Bool {
+  manifest.case_of.get(serial) is some(case) and gives_date(manifest, scans, case, date)
+}
+
+// The manifest or a scan has the pack's own barcode with this lot.
+pub spec fn has_own_lot(manifest: Manifest, scans: [Scan], serial: Code, lot: Text) -> Bool {
   (manifest.batch_of.get(serial) is some(declared) and declared.lot == lot)
     or scans.any(
       scan => scan is :pack(scanned, _, batch) and scanned == serial and batch.lot == lot
     )
 }
 
-pub spec fn has_date(manifest: Manifest, scans: [Scan], serial: Code, date: Date) -> Bool {
+pub spec fn has_own_date(manifest: Manifest, scans: [Scan], serial: Code, date: Date) -> Bool {
   (manifest.batch_of.get(serial) is some(declared) and declared.expiry == date)
     or scans.any(
       scan => scan is :pack(scanned, _, batch) and scanned == serial and batch.expiry == date
     )
+}
+
+pub spec fn has_lot(manifest: Manifest, scans: [Scan], serial: Code, lot: Text) -> Bool {
+  has_own_lot(manifest, scans, serial, lot) or takes_lot(manifest, scans, serial, lot)
+}
+
+pub spec fn has_date(manifest: Manifest, scans: [Scan], serial: Code, date: Date) -> Bool {
+  has_own_date(manifest, scans, serial, date) or takes_date(manifest, scans, serial, date)
 }
 
 pub spec fn is_mismatch(manifest: Manifest, scans: [Scan], serial: Code) -> Bool {
@@ -163,14 +212,23 @@ pub spec fn was_scanned_with(scans: [Scan], serial: Code, lot: Text) -> Bool {
   scans.any(scan => scan is :pack(scanned, _, batch) and scanned == serial and batch.lot == lot)
 }
 
-// The pack is totalled under the least lot that was scanned on it, or else under the manifest's.
+// The pack is totalled under the least lot that was scanned on it, or else under the manifest's, or
+// else under the least that it takes from a label.
 pub spec fn goes_under(manifest: Manifest, scans: [Scan], serial: Code, lot: Text?) -> Bool {
-  if every other: Text { not was_scanned_with(scans, serial, other) } {
-    return lot == manifest.batch_of.get(serial)?.lot
+  if any other: Text { was_scanned_with(scans, serial, other) } {
+    return lot is some(least) and was_scanned_with(scans, serial, least) and every other: Text {
+      if was_scanned_with(scans, serial, other) { least <= other }
+    }
   }
 
-  lot is some(least) and was_scanned_with(scans, serial, least) and every other: Text {
-    if was_scanned_with(scans, serial, other) { least <= other }
+  if manifest.batch_of.get(serial)?.lot is some(declared) { return lot == declared }
+  is_least_taken(manifest, scans, serial, lot)
+}
+
+// It's none if the pack takes no lot from a label.
+pub spec fn is_least_taken(manifest: Manifest, scans: [Scan], serial: Code, lot: Text?) -> Bool {
+  (if lot is some(least) { takes_lot(manifest, scans, serial, least) }) and every other: Text {
+    if takes_lot(manifest, scans, serial, other) { lot is some(least) and least <= other }
   }
 }
 

@@ -3,6 +3,7 @@ part totals_proofs
 
 import ./barcodes
 import ./codes { Code }
+import ./labels { Labels }
 import ./manifests { Manifest }
 import ./reports { Report }
 import ./rules
@@ -56,16 +57,34 @@ fn scanned_lots(scans: [Scan]) -> Map<Code, Text> {
   lots
 }
 
-fn group_of(serial: Code, manifest: Manifest, scanned: Map<Code, Text>) -> Group {
+fn least_lot_on_labels(serial: Code, manifest: Manifest, on_labels: Labels) -> Text? {
   claim every scans: List<Scan> {
-    if are_the_least_lots(scanned, scans) {
+    if on_labels.are_all_of(manifest, scans) {
+      rules.is_least_taken(manifest, scans, serial, result)
+    }
+  }
+
+  case = try manifest.case_of.get(serial)
+  on_labels.lots_for(manifest, case).min()
+}
+
+fn group_of(
+  serial: Code,
+  manifest: Manifest,
+  scanned: Map<Code, Text>,
+  on_labels: Labels,
+) -> Group {
+  claim every scans: List<Scan> {
+    if are_the_least_lots(scanned, scans) and on_labels.are_all_of(manifest, scans) {
       every group: Group { group.holds(serial, manifest, scans) == (group == result) }
     }
   }
 
   Group {
     product: barcodes.product_of(serial),
-    lot: scanned.get(serial) else manifest.batch_of.get(serial)?.lot,
+    lot: scanned.get(serial)
+      else manifest.batch_of.get(serial)?.lot
+      else least_lot_on_labels(serial, manifest, on_labels),
   }
 }
 
@@ -92,20 +111,23 @@ fn count_by_group(
   serials: [Code],
   manifest: Manifest,
   scanned: Map<Code, Text>,
+  on_labels: Labels,
 ) -> Map<Group, Int> {
   claim every scans: List<Scan> {
-    if are_the_least_lots(scanned, scans) { are_the_counts(result, serials, manifest, scans) }
+    if are_the_least_lots(scanned, scans) and on_labels.are_all_of(manifest, scans) {
+      are_the_counts(result, serials, manifest, scans)
+    }
   }
 
   var counts = Map<Group, Int>()
   for at, serial in serials {
     invariant every scans: List<Scan> {
-      if are_the_least_lots(scanned, scans) {
+      if are_the_least_lots(scanned, scans) and on_labels.are_all_of(manifest, scans) {
         are_the_counts(counts, serials[..at], manifest, scans)
       }
     }
 
-    counts.get_or_insert(group_of(serial, manifest, scanned), 0) += 1
+    counts.get_or_insert(group_of(serial, manifest, scanned, on_labels), 0) += 1
   }
 
   counts
@@ -173,10 +195,11 @@ pub fn add_up(report: Report, manifest: Manifest, scans: [Scan]) -> List<Total> 
   claim count_each_pack_once(result, report) by { columns_add_up(result, report, manifest, scans) }
 
   scanned = scanned_lots(scans)
-  confirmed = count_by_group(report.confirmed, manifest, scanned)
-  inferred = count_by_group(report.inferred, manifest, scanned)
-  missing = count_by_group(report.missing, manifest, scanned)
-  unexpected = count_by_group(report.unexpected, manifest, scanned)
+  on_labels = labels.gather(manifest, scans)
+  confirmed = count_by_group(report.confirmed, manifest, scanned, on_labels)
+  inferred = count_by_group(report.inferred, manifest, scanned, on_labels)
+  missing = count_by_group(report.missing, manifest, scanned, on_labels)
+  unexpected = count_by_group(report.unexpected, manifest, scanned, on_labels)
   groups = in_order(confirmed.keys() + inferred.keys() + missing.keys() + unexpected.keys())
   groups.map(group => Total {
     product: group.product,

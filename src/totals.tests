@@ -43,7 +43,14 @@ test "two products never share a row, with or without a lot" {
   expect totals_for(packs, []) == ["1 ~ 0 0 1 0", "1 - 0 0 1 0", "0 ~ 0 0 1 0", "0 - 0 0 1 0"]
 }
 
-test "a label gives no lot, even to an undeclared pack of the same name" {
+test "a label gives its lot to its declared packs, and not to one found in it or named like it" {
   rows = ["sealed,{case}(10)L1,", "sealed,{one}(21)Z(10)L2,", "pack,{one}(21)Z,{other}(21)K(10)L3"]
-  expect totals_for(["{one}(21)A"], rows) == ["1 - 0 1 0 1"]
+  expect totals_for(["{one}(21)A"], rows) == ["1 L1 0 1 0 0", "1 - 0 0 0 1"]
+}
+
+test "a pack's own lot outranks its label's, and the least of its label's comes next" {
+  packs = ["{one}(21)A(10)L8", "{one}(21)B", "{one}(21)C"]
+  rows = ["opened,{case}(10)L2,", "pack,{one}(21)B(10)L9,{case}(10)L10"]
+  expect totals_for(packs, each(rows, rows.reversed()))
+    == ["1 L10 0 0 1 0", "1 L8 0 0 1 0", "1 L9 1 0 0 0"]
 }

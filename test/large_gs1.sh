@@ -66,3 +66,17 @@ grep -qx 'Short-dated packs (1000001)' held
 [ "$(grep -c '  expires 2027-06-30, 2027-07-31$' held)" -eq 1000000 ]
 [ "$(grep -c '  expires 2027-06-30$' held)" -eq 1000000 ]
 [ "$(grep -F '(21)X  ' held | head -n 1 | tr -cd L | wc -c)" -eq 200000 ]
+
+# Each pallet's label is scanned 5,000 times with an early date, which all of its packs take once.
+awk "$container"' BEGIN {
+  print "scan,code,found_in"
+  for (c = 0; c < 10000; c++) {
+    p = int(c / 100)
+    row = "sealed,(00)" container(c) "(10)L" p ",(00)" container(10000 + p) "(10)L" p "(17)200101"
+    for (n = 0; n < 50; n++) print row
+  }
+}' > labels.csv
+expect_exit 1 "$PROGRAM" --gs1 --good-until 2027-07-01 manifest.json labels.csv > held
+[ "$(head -n 1 held)" = "Packs: 0 confirmed, 1000000 inferred, 0 missing, 0 unexpected" ]
+[ "$(grep -c '  lot L[0-9]* *expires 2020-01-01, 2027-07-31$' held)" -eq 1000000 ]
+[ "$(grep -c '  expires 2020-01-01$' held)" -eq 1000000 ]
