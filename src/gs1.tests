@@ -666,3 +666,15 @@ test "a label counts in any scan, for the packs declared in it and not those fou
     stdout,
   })
 }
+
+test "a slip in --good-until is refused, and doesn't release a short-dated pack" with scenarios {
+  listing = `{"cases": [{"label": "(00)050123450000000015",`
+    + ` "packs": ["(01)05012345678900(21)A1(17)270301"]}]}`
+  (options, message) = each(
+    ("--good-until 0027-06-30", "--good-until: the year must be from 2000 to 2099"),
+    ("--good-until 2027-06-30 --good-until 2027-01-01", "--good-until was given twice"),
+  )
+
+  expected = refused("{message} (see --help)")
+  expect_result("--gs1 {options}", listing, ["sealed,(00)050123450000000015,"], expected)
+}
