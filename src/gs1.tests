@@ -678,3 +678,28 @@ test "a slip in --good-until is refused, and doesn't release a short-dated pack"
   expected = refused("{message} (see --help)")
   expect_result("--gs1 {options}", listing, ["sealed,(00)050123450000000015,"], expected)
 }
+
+type Year = Int where 0 <= it <= 9999
+type Few<T> = List<T> where it.size <= 3
+
+// Flags may be repeated, since that loses nothing.
+test "packs are only judged by a day that was given once, in a year that a barcode can have" (
+  drawn: Few<(Year, Bool)>,
+  flags: Few<Bool>,
+) with scenarios {
+  listing = `{"cases": [{"label": "(00)050123450000000015",`
+    + ` "packs": ["(01)05012345678900(21)A1(17)270301"]}]}`
+  years = drawn.map(((year, is_near)) => if is_near { 1990 + year % 120 } else { year })
+  options = years.map(year => "--good-until {year.zero_pad(4)}-06-30")
+    + flags.map(is_json => if is_json { "--json" } else { "--gs1 --totals" })
+  scenarios.run(main.main, autostart: false, () => {
+    result = run((options + ["--gs1"]).join(" "), listing, ["sealed,(00)050123450000000015,"])
+    if years.size > 1 or years.any(year => year / 100 != 20) {
+      expect result.exit_code == 2
+        and result.stdout == ""
+        and result.stderr.contains("--good-until")
+    } else {
+      expect result.exit_code == if years.any(year => year >= 2027) { 1 } else { 0 }
+    }
+  })
+}

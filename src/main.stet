@@ -121,6 +121,12 @@ fn run(options: Options) -> Bool {
 
   claim before reports.build(declared, _, _, _) { declared.case_of.size > 0 }
   claim before reports.build(_, _, day, _) { day == options.good_until }
+
+  // No barcode has a date outside these years, so any other day is a slip.
+  claim before reports.build(_, _, day, _) {
+    if day is some(date) { 2000 <= date.year <= 2099 }
+  }
+
   claim before reports.build(_, _, _, with_totals) { with_totals == options.totals }
   claim reports.build.calls.size <= 1
   claim if succeeds {
