@@ -39,6 +39,7 @@ None.
     label.
 18. A delivery never exits with 0 if a pack's lot or date differs from that of its declared case's or
     pallet's label, or if such a label's date is before `--good-until`.
+19. A `--good-until` that's given twice, or whose year isn't from 2000 to 2099, stops the report.
 
 ## Other rules
 
@@ -64,6 +65,7 @@ None.
 - A label's lot and date count only through its declared packs. So an expired label on an empty case
   holds nothing, and a pallet's lot makes a mismatch of every pack on it that has another, even of
   another product.
+- `--json`, `--gs1` and `--totals` may be repeated.
 - Day 00 and the month's last day are one date. Lots ascend character by character, so `L10` comes
   before `L8`.
 - A pack that was scanned both in its own case and elsewhere still counts as having strayed, since

@@ -122,7 +122,8 @@ included. A pack takes nothing from a container that it was only found in.
 A pack, declared or not, with two different lots or two different dates is a *mismatch*, and may be
 falsified. With `--good-until 2027-06-30`, which needs `--gs1`, a pack of any status is *short-dated*
 if its earliest date is before that day, or it has no date. Either holds the delivery, and changes
-no status or standing.
+no status or standing. `--good-until` is refused if it's given twice, or if its year isn't from 2000
+to 2099. **Without `--good-until`, an expired pack can pass,** with exit code 0.
 
     Mismatches (1)
       (01)05012345678900(21)A1  lot L7, L8  expires 2027-07-31
@@ -223,7 +224,7 @@ Only tested:
 - that respelling a whole delivery's barcodes leaves the report the same from end to end
 - printing the report as text or JSON, including the text's first line and its list of trusted cases
 - reading the command line, where `--help` also exits with 0, and refusing `--totals` or
-  `--good-until` without `--gs1`
+  `--good-until` without `--gs1`, or a `--good-until` that's repeated or outside 2000 to 2099
 
 Generated deliveries are compared with a slow model, down to the order of each list, and are run
 through the whole command. They're also written as barcodes, in random spellings, and compared with

@@ -312,7 +312,7 @@ test "the two sections come just before the possible copies" with scenarios {
 
 test "a pack is good on its last day, and a scan can give the date" with scenarios {
   (day, exit_code) =
-    each(("1999-12-31", 0), ("2027-05-31", 0), ("2027-06-01", 1), ("9999-12-31", 1))
+    each(("2000-01-01", 0), ("2027-05-31", 0), ("2027-06-01", 1), ("2099-12-31", 1))
   listing = five_packs.replace("K1(10)L7(17)200100", "K1")
   rows = all_sealed + ["pack,01050123456789001799120021A5,011501234567890721K1"]
   scenarios.run(main.main, autostart: false, () => {
@@ -320,14 +320,24 @@ test "a pack is good on its last day, and a scan can give the date" with scenari
   })
 }
 
-test "--good-until needs --gs1, and a real day" with scenarios {
+test "--good-until needs --gs1, and a real day from 2000 to 2099" with scenarios {
   scenarios.run(main.main, autostart: false, () => {
     listing = `{"cases": [{"label": "C1", "packs": ["S11"]}]}`
     plain = run("--good-until 2027-06-30", listing, ["sealed,C1,"])
     expect plain.exit_code == 2 and plain.stdout == ""
     expect plain.stderr.contains("--good-until needs --gs1")
 
-    for day in ["2027-02-29", "2027-06-00", "2027-13-01", "2027-6-30", "270630", ""] {
+    for day in [
+      "2027-02-29",
+      "2027-06-00",
+      "2027-13-01",
+      "2027-6-30",
+      "270630",
+      "",
+      "1999-12-31",
+      "2100-01-01",
+      "9999-12-31",
+    ] {
       result = run("--gs1 --good-until={day}", five_packs, all_sealed)
       expect result.exit_code == 2
         and result.stdout == ""
@@ -673,6 +683,7 @@ test "a slip in --good-until is refused, and doesn't release a short-dated pack"
   (options, message) = each(
     ("--good-until 0027-06-30", "--good-until: the year must be from 2000 to 2099"),
     ("--good-until 2027-06-30 --good-until 2027-01-01", "--good-until was given twice"),
+    ("--good-until 2027-01-01 --good-until=2027-01-01", "--good-until was given twice"),
   )
 
   expected = refused("{message} (see --help)")

@@ -15,12 +15,12 @@ import ./text_report
 // Reconciles a supplier's list of serialized packs with the receiving scans.
 // Exits with 0 if the delivery is settled, 1 if it needs more work, and 2 if there's no report.
 data Options {
-  manifest: cli.File,     // the supplier's pallets, cases and packs, as JSON
-  scan_files: ScanFiles,  // CSV with the columns scan, code and found_in
-  as_json: Bool,          // print the report as JSON
-  gs1: Bool,              // read every code as a GS1 barcode
-  good_until: Date?,      // list the packs that expire before this day, or have no date
-  totals: Bool,           // add up the packs by product and lot
+  manifest: cli.File,      // the supplier's pallets, cases and packs, as JSON
+  scan_files: ScanFiles,   // CSV with the columns scan, code and found_in
+  as_json: Bool,           // print the report as JSON
+  gs1: Bool,               // read every code as a GS1 barcode
+  good_until: GoodUntil?,  // list the packs that expire before this day, or have no date
+  totals: Bool,            // add up the packs by product and lot
 }
   where gs1 or good_until is none, "--good-until needs --gs1",
     gs1 or not totals, "--totals needs --gs1"
@@ -33,6 +33,9 @@ Options is cli.Cli {
 }
 
 type ScanFiles = List<cli.File> where it.size > 0
+
+// No barcode has a date outside these years, so any other day is a slip.
+type GoodUntil = Date where 2000 <= it.year <= 2099, "the year must be from 2000 to 2099"
 
 data InvalidFile { name: Text, reason: Text }
 
@@ -121,8 +124,6 @@ fn run(options: Options) -> Bool {
 
   claim before reports.build(declared, _, _, _) { declared.case_of.size > 0 }
   claim before reports.build(_, _, day, _) { day == options.good_until }
-
-  // No barcode has a date outside these years, so any other day is a slip.
   claim before reports.build(_, _, day, _) {
     if day is some(date) { 2000 <= date.year <= 2099 }
   }
@@ -162,7 +163,8 @@ fn main() -> u8 {
   claim if run called { (result == 1) == (run returned false) }
   claim if run failed _ { result == 2 }
 
-  options = cli.read<Options>("sealed-cases") catch e { return cli.report(e) }
+  // A second --good-until would silently replace the first. Flags can still be repeated.
+  options = cli.read<Options>("sealed-cases", reject_repeats: true) catch e { return cli.report(e) }
   is_settled = run(options) catch e {
     message = match e {
       InvalidFile(file) => "{file.name}: {codes.escape(file.reason)}"
