@@ -419,3 +419,31 @@ test "a case can't be found in a case" with scenarios {
       == refused("s.csv: line 3: the manifest declares C2 as a case, not a pallet")
   })
 }
+
+test "a blank Braille pattern is spelled out, in the report and in a message" with scenarios {
+  stdout = """
+    Packs: 0 confirmed, 1 inferred, 0 missing, 1 unexpected
+
+    Surprises (1)
+      S11\\u\{2800}  not declared  found loose
+
+    Trusted cases (1)
+      C1  no pallet  0 missing  seen sealed
+
+    Unexpected packs (1)
+      S11\\u\{2800}
+
+    Inferred packs (1)
+      S11  declared in C1
+
+    """
+  with_example(() => {
+    write_file("m.json", `{"cases": [{"label": "C1", "packs": ["S11"]}]}`)
+    write_file("s.csv", header + "sealed,C1,\npack,S11\u{2800},\n")
+    expect run_command("m.json s.csv") == CommandResult { exit_code: 1, stdout }
+
+    write_file("s.csv", header + "pack\u{2800},S11,\n")
+    expect run_command("m.json s.csv")
+      == refused(`s.csv: line 2: the scan must be sealed, opened or pack, not "pack\u{2800}"`)
+  })
+}
