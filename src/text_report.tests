@@ -95,7 +95,11 @@ type Odd = Text
   where it is "\u{1d}" | "\n" | "\u{a0}" | "\u{200b}" | "\u{200e}" | "\u{2028}" | "\u{202e}"
     | "\u{3164}" | "\u{fe0f}" | "\u{feff}" | "\\" | "\\u\{41}"
 
-type Piece = odd(Odd) | char(Char)
+// These are drawn as nothing, although no Unicode property says so: the blank Braille pattern, the
+// full and half blank hieroglyphs, the Khitan filler and the null notehead.
+type Blank = Char where it is '\u{2800}' | '\u{13441}' | '\u{13442}' | '\u{16fe4}' | '\u{1d159}'
+
+type Piece = odd(Odd) | blank(Blank) | char(Char)
 
 // Each code has `middle` in it. Together they fill every section.
 fn render_codes_with(middle: Str) -> Text {
@@ -138,12 +142,14 @@ test "every code can be seen in full, and read back from the page" (pieces: List
   middle = pieces
     .map(piece => match piece {
       :odd(text) => "{text}"
+      :blank(char) => "{char}"
       :char(char) => "{char}"
     })
     .join("")
   text = render_codes_with(middle)
   for char in text.chars {
     expect char == '\n' or (unicode.is_printable(char) and not unicode.is_default_ignorable(char))
+    expect Blank.of(char) is none
   }
 
   plain = render_codes_with("")
@@ -151,6 +157,12 @@ test "every code can be seen in full, and read back from the page" (pieces: List
   for letter in "PABCZabcz".chars {
     expect unescape(text).count("<{letter}{middle}>") == plain.count("<{letter}>")
   }
+}
+
+test "of the Braille patterns only the blank one is spelled out, and no look-alike letter is" {
+  number = each(List.filled_by(256, dots => 0x2800 + dots) + [0x405, 0x41e, 0xff11])
+  char = Char.of(u32(number)) else panic("it's a character")
+  expect render_codes_with("{char}").contains("<a{char}>") == (number != 0x2800)
 }
 
 type Length = Int where 100 <= it <= 3000
