@@ -72,4 +72,5 @@ None.
   a second scan can't be told from a second pack with a copied serial number.
 - A declared case with no packs still has to be seen before the delivery is settled. A pallet
   needn't be, if each of its cases was.
+- The blank characters that are spelled out are U+2800, U+13441, U+13442, U+16FE4 and U+1D159.
 - In the text report, a cell of over 80 characters is printed in full, but doesn't widen its column.

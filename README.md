@@ -63,6 +63,8 @@ case or pallet, so include the product code if two products can share a serial n
 A code that's declared twice is refused, and so is a declared label that's scanned as a pack, or a
 pack that's scanned as a label.
 The text report and messages spell out a backslash or an invisible character, as in `S11\u{200b}`.
+That includes blank ones, such as the blank Braille pattern. Visible characters that look alike, such
+as `O` and `0`, or a Latin and a Cyrillic `C`, aren't spelled out.
 
 ## Barcodes
 

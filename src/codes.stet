@@ -17,13 +17,21 @@ pub fn parse(written: Str) -> Code? {
 expect parse(" 007a\u{a0}") == "007a"
 expect parse(" \t") is none
 
+// Unicode calls the listed ones printable and not ignorable, but they're drawn as nothing: the
+// blank Braille pattern, two blank hieroglyphs, the Khitan filler and the null notehead.
+fn is_invisible(char: Char) -> Bool {
+  not unicode.is_printable(char)
+    or unicode.is_default_ignorable(char)
+    or char is '\u{2800}' | '\u{13441}' | '\u{13442}' | '\u{16fe4}' | '\u{1d159}'
+}
+
 // Spells out each character that can't be seen, so that a misread code can't pass for the right
 // one, and no code can forge a line. A backslash is spelled out too, since it begins an escape.
 pub fn escape(text: Str) -> Text {
   if text.bytes.all(byte => byte is ' '..='~' and byte != '\\') { return text }
   var escaped = ""
   for char in text.chars {
-    if char == '\\' or not unicode.is_printable(char) or unicode.is_default_ignorable(char) {
+    if char == '\\' or is_invisible(char) {
       escaped.add("\\u\{{Int(char).hex(1)}}")
     } else {
       escaped.push_char(char)
