@@ -447,3 +447,17 @@ test "a blank Braille pattern is spelled out, in the report and in a message" wi
       == refused(`s.csv: line 2: the scan must be sealed, opened or pack, not "pack\u{2800}"`)
   })
 }
+
+test "a message about a JSON name with an escape in it shows the name as it's written"
+    with scenarios {
+  (members, reason) = each(
+    (`"packs": ["1"], "p\u0061cks": ["2"]`, "appears twice"),
+    (`"p\u0061cks": 1`, "must be a list"),
+  )
+
+  with_example(() => {
+    write_file("m.json", `{"cases": [{"label": "A", ` + members + `}]}`)
+    expect run_command("m.json scans.csv")
+      == refused(`m.json: "cases[0].p\u{5c}u0061cks": ` + reason)
+  })
+}
