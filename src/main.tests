@@ -461,3 +461,37 @@ test "a message about a JSON name with an escape in it shows the name as it's wr
       == refused(`m.json: "cases[0].p\u{5c}u0061cks": ` + reason)
   })
 }
+
+type Name = pallets | cases | label | packs
+type Mistake = repeated | wrong_type
+
+// Bit n of `escaped` says whether the name's nth letter is written as an escape.
+fn Name.written(self, escaped: u8) -> Text {
+  var text = ""
+  for at, byte in @name.bytes {
+    text.add(if (escaped >> at) % 2 == 1 { "\\u{Int(byte).hex(4)}" } else { "{Char(byte)}" })
+  }
+
+  text
+}
+
+test "a message gives the whole path to a mistake, however its names are written" (
+  escaped: [u8; 3],
+  is_label: Bool,
+  mistake: Mistake,
+) with scenarios {
+  (name, value) = if is_label { (Name.label, `"A"`) } else { (Name.packs, "[]") }
+  pallets = Name.pallets.written(escaped[0])
+  cases = Name.cases.written(escaped[1])
+  last = name.written(escaped[2])
+  (members, reason) = match mistake {
+    :repeated => ("\"{name.name}\": {value}, \"{last}\": {value}", "appears twice")
+    :wrong_type => ("\"{last}\": 1", "must be a {if is_label { "string" } else { "list" }}")
+  }
+
+  path = "{pallets}[0].{cases}[0].{last}".replace("\\", `\u{5c}`)
+  with_example(() => {
+    write_file("m.json", "\{\"{pallets}\": [\{\"{cases}\": [\{{members}}]}]}")
+    expect run_command("m.json scans.csv") == refused("m.json: \"{path}\": {reason}")
+  })
+}
