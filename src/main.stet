@@ -39,6 +39,13 @@ type GoodUntil = Date where 2000 <= it.year <= 2099, "the year must be from 2000
 
 data InvalidFile { name: Text, reason: Text }
 
+// The library escapes names for a log, as `\xhh`, and main would escape those escapes. So they're
+// undone here. If that can't be done, the library's message is still better than none.
+fn json_reason(cause: json.Error) -> Text {
+  logged: Text = "{cause}"
+  logged.replace("%", "%25").replace("\\x", "%").percent_decode() else logged
+}
+
 fn read_manifest(file: cli.File, notation: Notation) -> Manifest {
   claim if succeeds { result.notation == notation }
   claim if succeeds {
@@ -48,7 +55,7 @@ fn read_manifest(file: cli.File, notation: Notation) -> Manifest {
   manifests.parse(io.read(file.path()), notation) catch e {
     reason = match e {
       io.Error(cause) => "{cause.reason}"
-      json.Error(cause) => "{cause}"
+      json.Error(cause) => json_reason(cause)
       manifests.Problem(problem) => problem.message()
     }
 

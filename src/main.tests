@@ -495,3 +495,21 @@ test "a message gives the whole path to a mistake, however its names are written
     expect run_command("m.json scans.csv") == refused("m.json: \"{path}\": {reason}")
   })
 }
+
+test "a misspelled JSON name is spelled out once" with scenarios {
+  (written, shown) = each(
+    (`\t`, `\u{5c}t`),
+    (`\\`, `\u{5c}\u{5c}`),
+    ("\u{7f}", `\u{7f}`),
+    ("\u{2028}", `\u{2028}`),
+    ("\u{2800}", `\u{2800}`),
+    ("%", "%"),
+    ("+", "+"),
+  )
+
+  with_example(() => {
+    write_file("m.json", "\{\"pall{written}ets\": []}")
+    expect run_command("m.json scans.csv")
+      == refused("m.json: line 1: \"pall{shown}ets\" isn't allowed here. Did you mean pallets?")
+  })
+}
