@@ -44,6 +44,9 @@ is one line, which ends in LF or CRLF. A quoted cell may hold commas and doubled
 break in any cell refuses the file. That includes a note of several lines, which can't be told from
 rows that two stray quotes have swallowed. A row whose cells are all empty or spaces is skipped.
 
+**Nothing ties a scan file to its delivery.** If a supplier reuses its labels, an old file can settle
+a new manifest, so check that you name the right files.
+
 | Row | Meaning |
 |-|-|
 | `sealed,C1,` | This case or pallet was seen intact. |
