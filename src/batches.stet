@@ -65,8 +65,6 @@ fn gather(manifest: Manifest, scans: [Scan]) -> Map<Code, Given> {
   on_labels = labels.gather(manifest, scans)
   var packs = Map<Code, Given>()
   for serial, case in manifest.case_of {
-    invariant every done, given in packs { given.is_all_of(manifest, scans[..0], scans, done) }
-
     var given = Given {
       lots: on_labels.lots_for(manifest, case),
       dates: on_labels.dates_for(manifest, case),
@@ -191,6 +189,12 @@ pub fn check(manifest: Manifest, scans: [Scan], good_until: Date?) -> Findings {
   claim are_the_short_dated(result.short_dated, manifest, scans, good_until)
 
   packs = gather(manifest, scans)
+
+  // Without this, the proof needs a much longer search.
+  prove every serial, given in packs {
+    given.disagrees() == rules.is_mismatch(manifest, scans, serial)
+  }
+
   mismatches = serials_where(packs, given => given.disagrees())
     .map(serial => packs[serial].to_mismatch(serial))
   day = good_until else return Findings { mismatches, short_dated: [] }
