@@ -2,7 +2,9 @@
 
 ## Open questions about the spec
 
-None.
+- **Should an expired label on an empty case hold the delivery?** The ticket gives a label's lot and
+  date to its declared packs, and has no list for labels. So a case or a pallet with no declared
+  packs holds nothing, whatever its label says.
 
 ## Rules that must always hold
 
@@ -62,9 +64,8 @@ None.
   raw one's prefix.
 - A field is repeated even if both values are the same. 710 to 715 are six different fields.
 - A `(00)` code that's given as a pack is refused as a bad barcode, declared or not.
-- A label's lot and date count only through its declared packs. So an expired label on an empty case
-  holds nothing, and a pallet's lot makes a mismatch of every pack on it that has another, even of
-  another product.
+- A label's lot or date makes a mismatch of each of its packs that has another, even if the label
+  names a different product.
 - `--json`, `--gs1` and `--totals` may be repeated.
 - Day 00 and the month's last day are one date. Lots ascend character by character, so `L10` comes
   before `L8`.

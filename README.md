@@ -233,9 +233,10 @@ Only tested:
 
 Generated deliveries are compared with a slow model, down to the order of each list, and are run
 through the whole command. They're also written as barcodes, in random spellings, and compared with
-the model again. Scripts run a million packs. That takes one or two seconds and 330 MB in plain codes,
-and about four seconds and 850 MB as barcodes, with every pack scanned. `--totals` adds under a
-second to that, or up to two if each pack has a lot of its own.
+the model again. Scripts run a million packs. That takes one or two seconds and 360 MB in plain codes,
+and about four seconds and 900 MB as barcodes, with every pack scanned. `--totals` adds under a
+second to that, or up to two if each pack has a lot of its own. A mismatch lists all of its labels'
+lots, so a label that's scanned with 1,000 different ones, over 10,000 packs, makes a 60 MB report.
 
 Checked at run time: a few lookups and indexes, such as that of a declared pack's status, or of the
 product in a pack's name. If one failed, the command would panic and exit with 101.
