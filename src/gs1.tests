@@ -1,6 +1,7 @@
 // These tests run the real main on deliveries whose codes are barcodes.
 import server/scenarios { CommandResult, run_command, write_file }
 import ./main
+import ./sample { header }
 
 const five_packs = `{"pallets": [{"label": "(00)350123450000000016", "cases": [`
   + `{"label": "(00)050123450000000015", "packs": [`
@@ -17,7 +18,7 @@ const all_sealed: List<Str> = [
 
 fn run(options: Str, listing: Str, rows: [Str]) -> CommandResult {
   write_file("m.json", listing)
-  write_file("s.csv", "scan,code,found_in\n{rows.join("\n")}\n")
+  write_file("s.csv", "{header}{rows.join("\n")}\n")
   run_command("{options} m.json s.csv")
 }
 

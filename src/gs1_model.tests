@@ -5,6 +5,7 @@ import time { Date }
 import ./manifests
 import ./model { Delivery, Label, Serial, Step }
 import ./reports { Report }
+import ./sample { header }
 import ./scans
 import ./spellings { spell }
 
@@ -65,7 +66,7 @@ fn Print.barcode(self, take fields: List<(Str, Text)>, edit seed: u64) -> Text {
 fn print_at(prints: [Print], at: Int) -> Print { prints.get(at) else Print {} }
 
 fn Printed.report(self, first_seed: u64, with_totals: Bool = false) -> Report {
-  var listing = @delivery.listing(), rows = "scan,code,found_in\n", seed = first_seed
+  var listing = @delivery.listing(), rows: Text = header, seed = first_seed
   for label in Label.all {
     code = print_at(@on_labels, Int(label)).barcode(label_fields(label), edit seed)
     listing = listing.replace("\"{label.name}\"", json.encode(code))

@@ -1,11 +1,11 @@
 // These tests run the real main on a simulated machine.
 import server/scenarios { CommandResult, run_command, write_file }
 import ./model { Delivery }
+import ./sample { header }
 
 const example_manifest: [u8] = embed "../example/manifest.json"
 const example_scans: [u8] = embed "../example/scans.csv"
 const example_follow_up: [u8] = embed "../example/follow-up.csv"
-const header = "scan,code,found_in\n"
 
 fn with_example(scene: fn()) {
   files: [(Str, [u8])] = [

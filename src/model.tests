@@ -3,6 +3,7 @@
 import json
 import ./manifests
 import ./reports
+import ./sample { header }
 import ./scans
 import ./trust { Standing }
 
@@ -181,7 +182,7 @@ pub fn Delivery.rows(self) -> List<Text> {
 
 pub fn Delivery.report(self) -> reports.Report {
   manifest = manifests.parse(@listing())
-  reports.build(manifest, scans.parse("scan,code,found_in\n" + @rows().join(""), manifest))
+  reports.build(manifest, scans.parse(header + @rows().join(""), manifest))
 }
 
 test "the report agrees with the model" (delivery: Delivery) {

@@ -17,6 +17,9 @@ pub const listing = """
   }
   """
 
+// The first line of a scan file.
+pub const header = "scan,code,found_in\n"
+
 pub fn manifest() -> Manifest { manifests.parse(listing) }
 
 fn place(found_in: Code?) -> Label? { Label { name: try found_in } }

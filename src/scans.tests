@@ -1,7 +1,6 @@
 import ./manifests
-import ./sample { opened, pack, sealed }
+import ./sample { header, opened, pack, sealed }
 
-const header = "scan,code,found_in\n"
 const line_break = "a cell has a line break, or a quote isn't closed"
 
 fn read_scans(text: Str) -> List<Scan> {

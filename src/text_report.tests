@@ -1,7 +1,7 @@
 import json
 import ./manifests
 import ./model { Delivery }
-import ./sample { pack, sealed }
+import ./sample { header, pack, sealed }
 import ./scans { Scan }
 
 // Reads a printed report back. Each row has its cells joined by `|`, under its section's heading.
@@ -175,7 +175,7 @@ test "a long code is printed in full, and lengthens no line but its own" (
   long = name + "~".repeat(length)
   manifest = manifests.parse(delivery.listing().replace("\"{name}\"", "\"{long}\""))
   rows = delivery.rows().join("").replace(",{name},", ",{long},").replace(",{name}\n", ",{long}\n")
-  report = reports.build(manifest, scans.parse("scan,code,found_in\n" + rows, manifest))
+  report = reports.build(manifest, scans.parse(header + rows, manifest))
   text = render(report, manifest)
   for line in text.lines() { expect line.replace(long, name).size <= 80 }
 

@@ -1,6 +1,7 @@
 import json
 import ./manifests
 import ./reports
+import ./sample { header }
 import ./scans
 
 const case = "(00)050123450000000015"
@@ -11,7 +12,7 @@ const other = "(01)05012345678900"
 fn totals_for(packs: List<Text>, rows: [Text]) -> List<Text> {
   listing = "\{\"cases\": [\{\"label\": \"{case}\", \"packs\": {json.encode(packs)}}]}"
   manifest = manifests.parse(listing, :gs1)
-  scanned = scans.parse("scan,code,found_in\n{rows.join("\n")}", manifest)
+  scanned = scans.parse(header + rows.join("\n"), manifest)
   list = reports.build(manifest, scanned, with_totals: true).totals else panic("no totals")
   list.map(row => {
     lot = row.lot.map(lot => lot[..]) else "-"
