@@ -147,3 +147,47 @@ test "a label's lot or date makes a mismatch without --good-until too" with scen
   (on_label, exit_code) = each(("(10)L7(17)280101", 0), ("(10)L9", 1), ("(17)280102", 1))
   expect run("--gs1", listing, ["sealed,(00)050123450000000015{on_label},"]).exit_code == exit_code
 }
+
+test "the label of a case with no declared packs holds nothing by its lot or date" with scenarios {
+  listing = `{"cases": [{"label": "(00)050123450000000015",`
+    + ` "packs": ["(01)05012345678900(21)A1(17)270600"]},`
+    + ` {"label": "(00)050123450000000022(10)L1(17)200101", "packs": []}]}`
+  rows = ["sealed,(00)050123450000000015,", "sealed,(00)050123450000000022(10)L2,"]
+  stdout = """
+    Packs: 0 confirmed, 1 inferred, 0 missing, 0 unexpected
+
+    Trusted cases (2)
+      (00)050123450000000015  no pallet  0 missing  seen sealed
+      (00)050123450000000022  no pallet  0 missing  seen sealed
+
+    Inferred packs (1)
+      (01)05012345678900(21)A1  declared in (00)050123450000000015
+
+    """
+  expect run("--gs1 --good-until 2027-06-30", listing, rows)
+    == CommandResult { exit_code: 0, stdout }
+}
+
+test "a pallet's label in one case's found_in counts for all of its cases" with scenarios {
+  listing = `{"pallets": [{"label": "(00)350123450000000016", "cases": [`
+    + `{"label": "(00)050123450000000015", "packs": ["(01)05012345678900(21)A1"]},`
+    + `{"label": "(00)050123450000000022", "packs": ["(01)05012345678900(21)A2"]}]}]}`
+  rows = [
+    "sealed,(00)350123450000000016,",
+    "sealed,(00)050123450000000015,(00)350123450000000016(10)L3(17)991200",
+  ]
+
+  stdout = [
+    `{"cases_to_open":[],"cases_to_find":[],"undeclared_labels":[],"mismatches":[],`,
+    `"short_dated":[],"possible_copies":[],"surprises":[],"totals":[{"product":"05012345678900",`,
+    `"lot":"L3","confirmed":0,"inferred":2,"missing":0,"unexpected":0}],`,
+    `"cases":{"(00)050123450000000015":{"pallet":"(00)350123450000000016","standing":"sealed",`,
+    `"missing_packs":0},"(00)050123450000000022":{"pallet":"(00)350123450000000016",`,
+    `"standing":"on_sealed_pallet","missing_packs":0}},"confirmed":[],`,
+    `"inferred":["(01)05012345678900(21)A1","(01)05012345678900(21)A2"],"missing":[],`,
+    `"unexpected":[]}`,
+    "\n",
+  ].join("")
+  expect run("--gs1 --json --totals --json --good-until 2099-12-31", listing, rows)
+    == CommandResult { exit_code: 0, stdout }
+}

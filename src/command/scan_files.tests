@@ -68,6 +68,43 @@ test "a case can't be found in a case" with scenarios {
     == refused("s.csv: line 3: the manifest declares C2 as a case, not a pallet")
 }
 
+test "a pallet can't be found on a pallet" with scenarios {
+  listing = `{"pallets": [{"label": "P1", "cases": [{"label": "C1", "packs": ["S11"]}]},`
+    + `{"label": "P2", "cases": [{"label": "C3", "packs": ["S31"]}]}]}`
+  expect run("", listing, ["sealed,P2,", "sealed,P1,P2"])
+    == refused("s.csv: line 3: the manifest declares P1 as a pallet, so it can't have a found_in")
+}
+
+test "capitals count in a code, but not in a heading or a scan's word" with scenarios {
+  listing = `{"pallets": [{"label": "P3", "cases": [`
+    + `{"label": "C4", "packs": ["S41", "S42"]}, {"label": "C6", "packs": ["S61"]}]}]}`
+  text = "\u{feff}Time, Code ,Found_In,SCAN\r\n"
+    + "9:00,P3,,Sealed\r\n9:01,\" S41\", C4 ,PACK\r\n9:02,s42,C4,pack\r\n"
+  stdout = """
+    Packs: 1 confirmed, 1 inferred, 1 missing, 1 unexpected
+
+    Surprises (1)
+      s42  not declared  found in C4
+
+    Trusted cases (1)
+      C6  on P3  0 missing  on a sealed pallet
+
+    Unexpected packs (1)
+      s42
+
+    Missing packs (1)
+      S42  declared in C4  (case: opened)
+
+    Confirmed packs (1)
+      S41  declared in C4
+
+    Inferred packs (1)
+      S61  declared in C6
+
+    """
+  expect run_on_text("", listing, text) == CommandResult { exit_code: 1, stdout }
+}
+
 test "two ditto marks can't hide a stray pack" with scenarios {
   rows = "sealed,P1,,\nsealed,C2,,dented\nsealed,C5,,\"\npack,S11,,\"\n"
   expect run_on_text("", six_packs, with_notes + rows) == refused("s.csv: line 4: {line_break}")

@@ -77,3 +77,65 @@ test "a case on the wrong pallet costs both pallets their trust, and one on its 
     """
   expect run("", three_pallets, rows) == CommandResult { exit_code: 1, stdout }
 }
+
+test "an undeclared pallet, or a case from no pallet, disturbs a pallet too" with scenarios {
+  listing = `{"pallets": [{"label": "P1", "cases": [`
+    + `{"label": "C1", "packs": ["S11"]}, {"label": "C2", "packs": ["S21"]}]},`
+    + `{"label": "P2", "cases": [{"label": "C3", "packs": ["S31"]}]},`
+    + `{"label": "P3", "cases": [{"label": "C4", "packs": ["S41", "S42"]},`
+    + `{"label": "C6", "packs": ["S61"]}]}], "cases": [{"label": "C5", "packs": ["S51"]}]}`
+  rows = ["sealed,P1,", "sealed,P2,", "sealed,P3,", "opened,C1,P9", "pack,S11,C1", "sealed,C5,P2"]
+  stdout = [
+    `{"cases_to_open":[],"cases_to_find":["C2","C3"],"undeclared_labels":["P9"],`,
+    `"possible_copies":[],"surprises":[],`,
+    `"cases":{"C1":{"pallet":"P1","standing":"opened","missing_packs":0},`,
+    `"C2":{"pallet":"P1","standing":"on_doubtful_pallet","missing_packs":1},`,
+    `"C3":{"pallet":"P2","standing":"on_doubtful_pallet","missing_packs":1},`,
+    `"C4":{"pallet":"P3","standing":"on_sealed_pallet","missing_packs":0},`,
+    `"C6":{"pallet":"P3","standing":"on_sealed_pallet","missing_packs":0},`,
+    `"C5":{"standing":"sealed","missing_packs":0}},"confirmed":["S11"],`,
+    `"inferred":["S41","S42","S61","S51"],"missing":["S21","S31"],"unexpected":[]}`,
+    "\n",
+  ].join("")
+  expect run("--json", listing, rows) == CommandResult { exit_code: 1, stdout }
+}
+
+test "the cases to open go by missing packs, then the supplier's order, with undeclared ones last"
+    with scenarios {
+  listing = `{"cases": [{"label": "C3", "packs": ["S31", "S32"]},`
+    + `{"label": "C1", "packs": ["S11", "S12"]}, {"label": "C2", "packs": ["S21", "S22", "S23"]}]}`
+  rows = ["sealed,X2,", "opened,X1,", "sealed,X10,", "pack,S11,", "pack,S21,X1", "pack,S31,"]
+  stdout = """
+    Packs: 3 confirmed, 0 inferred, 4 missing, 0 unexpected
+
+    Cases to open next (5)
+      C2   no pallet     2 missing  a pack was found outside it
+      C3   no pallet     1 missing  a pack was found outside it
+      C1   no pallet     1 missing  a pack was found outside it
+      X10  not declared
+      X2   not declared
+
+    Undeclared labels (3)
+      X1
+      X10
+      X2
+
+    Surprises (3)
+      S11  declared in C1  found loose
+      S21  declared in C2  found in X1
+      S31  declared in C3  found loose
+
+    Missing packs (4)
+      S32  declared in C3  (case: a pack was found outside it)
+      S12  declared in C1  (case: a pack was found outside it)
+      S22  declared in C2  (case: a pack was found outside it)
+      S23  declared in C2  (case: a pack was found outside it)
+
+    Confirmed packs (3)
+      S31  declared in C3
+      S11  declared in C1
+      S21  declared in C2
+
+    """
+  expect run("", listing, rows) == CommandResult { exit_code: 1, stdout }
+}

@@ -210,3 +210,30 @@ test "a total's lot is spelled out in the text" with scenarios {
   ].join("\n")
   expect run("--gs1 --totals", five_packs, rows).stdout.contains(section)
 }
+
+test "a pack that was scanned with two lots goes under the one that sorts first" with scenarios {
+  listing = `{"cases": [{"label": "(00)050123450000000015",`
+    + ` "packs": ["(01)05012345678900(21)A1(10)A0", "(01)05012345678900(21)A2(10)L8"]}]}`
+  rows = [
+    "pack,(01)05012345678900(21)A1(10)L8,(00)050123450000000015",
+    "pack,(01)05012345678900(21)A1(10)L10,(00)050123450000000015",
+    "pack,(01)05012345678900(21)A2,(00)050123450000000015",
+  ]
+
+  stdout = """
+    Packs: 2 confirmed, 0 inferred, 0 missing, 0 unexpected
+
+    Mismatches (1)
+      (01)05012345678900(21)A1  lot A0, L10, L8  no date
+
+    Totals by product and lot (2)
+      05012345678900  lot L10  1 confirmed  0 inferred  0 missing  0 unexpected
+      05012345678900  lot L8   1 confirmed  0 inferred  0 missing  0 unexpected
+
+    Confirmed packs (2)
+      (01)05012345678900(21)A1  declared in (00)050123450000000015
+      (01)05012345678900(21)A2  declared in (00)050123450000000015
+
+    """
+  expect run("--gs1 --totals", listing, rows) == CommandResult { exit_code: 1, stdout }
+}
