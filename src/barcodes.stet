@@ -2,7 +2,7 @@
 part barcodes_rules
 
 import time { Date }
-import ./codes { Code }
+import ./codes { Batch, Code, Label, Pack }
 
 // A value has that many digits, or else varies in length. 710 to 715 are national product numbers.
 pub table Key | number: Str | digits: Size? = none {
@@ -21,11 +21,6 @@ pub table Key | number: Str | digits: Size? = none {
 }
 
 pub data Field { key: Key, value: Str }
-
-// What a barcode says of the batch that its pack, or the packs inside its container, were made in.
-pub data Batch { lot: Text? = none, expiry: Date? = none }
-pub data Pack { name: Code, batch: Batch = Batch {} }
-pub data Label { name: Code, batch: Batch = Batch {} }  // of a case or a pallet
 
 pub type Flaw = unknown_field | repeated(Key) | bad_value(Key) | not_a_pack | not_a_label
 

@@ -1,7 +1,6 @@
 // Checks each pack's lots and expiry dates, whether or not the pack was scanned.
 import time { Date }
-import ./barcodes { Batch }
-import ./codes { Code }
+import ./codes { Batch, Code }
 import ./labels
 import ./manifests { Manifest }
 import ./rules

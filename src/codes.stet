@@ -1,7 +1,15 @@
+// What a code stands for, in either notation, and how to print one safely.
+import time { Date }
 import unicode
 
 // A pack's serial number, or the label of a case or a pallet. Capitals and leading zeros count.
 pub type Code = Text where not it.is_empty()
+
+// What one code says of the batch that its pack, or the packs inside its container, were made in.
+// A plain code says nothing.
+pub data Batch { lot: Text? = none, expiry: Date? = none }
+pub data Pack { name: Code, batch: Batch = Batch {} }
+pub data Label { name: Code, batch: Batch = Batch {} }  // of a case or a pallet
 
 // Both accounts are read through this, so that padding in one can't hide a match with the other.
 pub fn parse(written: Str) -> Code? {

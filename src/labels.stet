@@ -1,8 +1,7 @@
 // Collects the lots and dates on the labels of cases and pallets. Each counts as given to every
 // pack that's declared in or on that container.
 import time { Date }
-import ./barcodes { Batch }
-import ./codes { Code }
+import ./codes { Batch, Code }
 import ./manifests { Manifest }
 import ./rules
 import ./scans { Scan }

@@ -1,8 +1,7 @@
 // The supplier's account of a delivery: which packs are in each case, and which cases on each
 // pallet.
 import json { Json }
-import ./barcodes { Batch, Label, Pack }
-import ./codes { Code }
+import ./codes { Batch, Code, Label, Pack }
 import ./notations { BadBarcode, Notation }
 
 pub type Kind = pack | case | pallet

@@ -1,6 +1,6 @@
 // How the codes in a delivery's files are written. Nothing past the readers sees a spelling.
-import ./barcodes { Flaw, Label, Pack }
-import ./codes { Code }
+import ./barcodes { Flaw }
+import ./codes { Code, Label, Pack }
 
 // A plain code is its own name, and gives no lot or date.
 pub type Notation = plain | gs1

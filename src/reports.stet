@@ -3,9 +3,8 @@ part reports_proofs
 
 import json { Json }
 import time { Date }
-import ./barcodes { Batch, Label }
 import ./batches { Mismatch, ShortDated }
-import ./codes { Code }
+import ./codes { Batch, Code, Label }
 import ./manifests { Manifest }
 import ./rules
 import ./scans { Scan }

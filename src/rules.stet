@@ -1,8 +1,7 @@
 // The words that the claims use, each defined straight from the manifest and the list of scans.
 // None of this runs, and it shares nothing with the code that it judges.
 import time { Date }
-import ./barcodes { Label }
-import ./codes { Code }
+import ./codes { Code, Label }
 import ./manifests { Manifest }
 import ./scans { Scan }
 

@@ -1,6 +1,5 @@
 // A small delivery for tests. Each pack is named for its case.
-import ./barcodes { Batch, Label }
-import ./codes { Code }
+import ./codes { Batch, Code, Label }
 import ./manifests { Manifest }
 import ./scans { Scan }
 

@@ -2,8 +2,7 @@
 import csv
 import system
 import unicode
-import ./barcodes { Batch, Label, Pack }
-import ./codes { Code }
+import ./codes { Batch, Code, Label, Pack }
 import ./manifests { Kind, Manifest }
 import ./notations { BadBarcode, Notation }
 

@@ -1,6 +1,5 @@
 // Decides which cases can still be trusted, and from that what became of each pack.
-import ./barcodes { Label }
-import ./codes { Code }
+import ./codes { Code, Label }
 import ./manifests { Manifest }
 import ./rules
 import ./scans { Scan }
