@@ -76,8 +76,8 @@ fn gather(manifest: Manifest, scans: [Scan]) -> Map<Code, Given> {
   for at, scan in scans {
     invariant are_gathered(packs, manifest, scans[..at], scans)
 
-    :pack(serial, _, batch) = scan else continue
-    packs.get_or_insert(serial, Given {}).add(batch)
+    :pack(pack, _) = scan else continue
+    packs.get_or_insert(pack.name, Given {}).add(pack.batch)
   }
 
   packs

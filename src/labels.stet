@@ -76,11 +76,11 @@ pub fn gather(manifest: Manifest, scans: [Scan]) -> Labels {
     invariant labels.are_all_of(manifest, scans[..at])
 
     match scan {
-      :sealed(label, found_in) | :opened(label, found_in) => {
+      :container(label, _, found_in) => {
         labels.add(label.name, label.batch)
         if found_in is some(pallet) { labels.add(pallet.name, pallet.batch) }
       }
-      :pack(_, found_in, _) => if found_in is some(label) { labels.add(label.name, label.batch) }
+      :pack(_, found_in) => if found_in is some(label) { labels.add(label.name, label.batch) }
     }
   }
 

@@ -4,7 +4,7 @@ part reports_proofs
 import json { Json }
 import time { Date }
 import ./batches { Mismatch, ShortDated }
-import ./codes { Batch, Code, Label }
+import ./codes { Batch, Code, Label, Pack }
 import ./manifests { Manifest }
 import ./rules
 import ./scans { Scan }
@@ -191,10 +191,10 @@ fn find_surprises(manifest: Manifest, scans: [Scan]) -> List<Surprise> {
       surprises.has(surprise) == surprise.is_due(manifest, scans[..at])
     }
 
-    :pack(serial, found_in, _) = scan else continue
-    declared_in = manifest.case_of.get(serial)
-    if declared_in is none or trust.strayed_from(manifest, serial, found_in) is not none {
-      surprises.push(Surprise { serial, declared_in, found_in: found_in?.name })
+    :pack(pack, found_in) = scan else continue
+    declared_in = manifest.case_of.get(pack.name)
+    if declared_in is none or trust.strayed_from(manifest, pack.name, found_in) is not none {
+      surprises.push(Surprise { serial: pack.name, declared_in, found_in: found_in?.name })
     }
   }
 
@@ -235,13 +235,15 @@ fn serials_in_two_places(scans: [Scan], surprises: [Surprise]) -> Set<Code> {
   for at, scan in scans {
     invariant every serial in serials { rules.is_possible_copy(scans, serial) }
     invariant every done in scans[..at] {
-      if done is :pack(serial, found_in, _) and one_place.get(serial) is some(place) {
-        place == found_in?.name or serials.has(serial)
+      if done is :pack(pack, found_in) and one_place.get(pack.name) is some(place) {
+        place == found_in?.name or serials.has(pack.name)
       }
     }
 
-    :pack(serial, found_in, _) = scan else continue
-    if one_place.get(serial) is some(place) and place != found_in?.name { serials.add(serial) }
+    :pack(pack, found_in) = scan else continue
+    if one_place.get(pack.name) is some(place) and place != found_in?.name {
+      serials.add(pack.name)
+    }
   }
 
   serials
@@ -290,9 +292,9 @@ fn find_possible_copies(scans: [Scan], surprises: [Surprise]) -> List<PossibleCo
       }
     }
 
-    :pack(serial, found_in, _) = scan else continue
-    if not serials.has(serial) { continue }
-    edit found = places.get_or_insert(serial, Places {})
+    :pack(pack, found_in) = scan else continue
+    if not serials.has(pack.name) { continue }
+    edit found = places.get_or_insert(pack.name, Places {})
     if found_in is some(label) { found.labels.add(label.name) } else { found.loose = true }
   }
 
@@ -485,15 +487,16 @@ pub proof fn settling_vouches_for_each_unseen_pack(
   require manifest.case_of.get(unseen) == label, not rules.was_scanned(scans, unseen)
   claim if build(manifest, scans, good_until, with_totals) returns report and report.is_settled() {
     (every scan in scans {
-      if scan is :opened(scanned, _) { scanned.name != label }
+      if scan is :container(scanned, :opened, _) { scanned.name != label }
     })
       and (every scan in scans {
-        if scan is :pack(serial, found_in, _) {
-          found_in?.name != label and manifest.case_of.get(serial) != label
+        if scan is :pack(pack, found_in) {
+          found_in?.name != label and manifest.case_of.get(pack.name) != label
         }
       })
       and any scan in scans {
-        scan is :sealed(seen, _) and (seen.name == label or rules.is_on(manifest, label, seen.name))
+        scan is :container(seen, :sealed, _)
+          and (seen.name == label or rules.is_on(manifest, label, seen.name))
       }
   }
 }
@@ -506,7 +509,7 @@ pub proof fn an_undeclared_pack_never_settles(
   with_totals: Bool,
   scan: Scan,
 ) {
-  require scans.has(scan), scan is :pack(serial, _, _) and not manifest.case_of.has(serial)
+  require scans.has(scan), scan is :pack(pack, _) and not manifest.case_of.has(pack.name)
   claim if build(manifest, scans, good_until, with_totals) returns report {
     not report.is_settled()
   }
@@ -541,8 +544,9 @@ pub proof fn a_contradicted_barcode_never_settles(
   seen: Batch,
   other: Batch,
 ) {
-  require manifest.notation == :gs1, scans.has(:pack(serial, here, seen))
-  require manifest.batch_of.get(serial) == other or scans.has(:pack(serial, there, other))
+  require manifest.notation == :gs1, scans.has(:pack(Pack { name: serial, batch: seen }, here))
+  require manifest.batch_of.get(serial) == other
+    or scans.has(:pack(Pack { name: serial, batch: other }, there))
   claim if build(manifest, scans, good_until, with_totals) returns report and report.is_settled() {
     (seen.lot is none or other.lot is none or seen.lot == other.lot)
       and (seen.expiry is none or other.expiry is none or seen.expiry == other.expiry)
@@ -568,7 +572,8 @@ pub proof fn a_contradicted_label_never_settles(
   label: Label,
 ) {
   require manifest.notation == :gs1, rules.is_under_label(manifest, scans, serial, label)
-  require manifest.batch_of.get(serial) == own or scans.has(:pack(serial, place, own))
+  require manifest.batch_of.get(serial) == own
+    or scans.has(:pack(Pack { name: serial, batch: own }, place))
   claim if build(manifest, scans, good_until, with_totals) returns report and report.is_settled() {
     (own.lot is none or label.batch.lot is none or own.lot == label.batch.lot)
       and (own.expiry is none or label.batch.expiry is none or own.expiry == label.batch.expiry)

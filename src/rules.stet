@@ -6,17 +6,17 @@ import ./manifests { Manifest }
 import ./scans { Scan }
 
 pub spec fn was_scanned(scans: [Scan], serial: Code) -> Bool {
-  scans.any(scan => scan is :pack(scanned, _, _) and scanned == serial)
+  scans.any(scan => scan is :pack(pack, _) and pack.name == serial)
 }
 
 pub spec fn was_found(scans: [Scan], serial: Code, place: Code?) -> Bool {
   scans.any(
-    scan => scan is :pack(scanned, found_in, _) and scanned == serial and found_in?.name == place
+    scan => scan is :pack(pack, found_in) and pack.name == serial and found_in?.name == place
   )
 }
 
 pub spec fn was_seen_sealed(scans: [Scan], label: Code) -> Bool {
-  scans.any(scan => scan is :sealed(scanned, _) and scanned.name == label)
+  scans.any(scan => scan is :container(scanned, :sealed, _) and scanned.name == label)
 }
 
 pub spec fn is_on(manifest: Manifest, label: Code, pallet: Code) -> Bool {
@@ -33,10 +33,9 @@ spec fn disturbs(manifest: Manifest, case: Code, found_in: Code?, label: Code) -
 // Nobody can find a pack in a container, or move a case between pallets, without opening them.
 pub spec fn opens(manifest: Manifest, scan: Scan, label: Code) -> Bool {
   match scan {
-    :sealed(scanned, found_in) => disturbs(manifest, scanned.name, found_in?.name, label)
-    :opened(scanned, found_in) =>
-      scanned.name == label or disturbs(manifest, scanned.name, found_in?.name, label)
-    :pack(_, found_in, _) => found_in?.name == label
+    :container(scanned, seal, found_in) => (seal == :opened and scanned.name == label)
+      or disturbs(manifest, scanned.name, found_in?.name, label)
+    :pack(_, found_in) => found_in?.name == label
   }
 }
 
@@ -46,8 +45,8 @@ pub spec fn was_opened(manifest: Manifest, scans: [Scan], label: Code) -> Bool {
 
 // The scan found a pack outside its declared case, and `label` is that case or its pallet.
 pub spec fn contradicts(manifest: Manifest, scan: Scan, label: Code) -> Bool {
-  scan is :pack(serial, found_in, _)
-    and manifest.case_of.get(serial) is some(home)
+  scan is :pack(pack, found_in)
+    and manifest.case_of.get(pack.name) is some(home)
     and found_in?.name != home
     and (home == label or is_on(manifest, home, label))
 }
@@ -107,18 +106,16 @@ pub spec fn is_under_label(manifest: Manifest, scans: [Scan], serial: Code, labe
   manifest.case_of.get(serial) is some(case)
     and (label.name == case or is_on(manifest, case, label.name))
     and (manifest.batch_on.get(label.name) == label.batch or scans.any(scan => match scan {
-      :sealed(scanned, found_in) | :opened(scanned, found_in) =>
-        scanned == label or found_in == label
-      :pack(_, found_in, _) => found_in == label
+      :container(scanned, _, found_in) => scanned == label or found_in == label
+      :pack(_, found_in) => found_in == label
     }))
 }
 
 // The scan has a label that passes the test, as its code or as its found_in.
 spec fn has_label(scan: Scan, wanted: fn(Label) -> Bool) -> Bool {
   match scan {
-    :sealed(label, found_in) | :opened(label, found_in) =>
-      wanted(label) or (found_in is some(pallet) and wanted(pallet))
-    :pack(_, found_in, _) => found_in is some(label) and wanted(label)
+    :container(label, _, found_in) => wanted(label) or (found_in is some(pallet) and wanted(pallet))
+    :pack(_, found_in) => found_in is some(label) and wanted(label)
   }
 }
 
@@ -157,15 +154,13 @@ pub spec fn takes_date(manifest: Manifest, scans: [Scan], serial: Code, date: Da
 // The manifest or a scan has the pack's own barcode with this lot.
 pub spec fn has_own_lot(manifest: Manifest, scans: [Scan], serial: Code, lot: Text) -> Bool {
   (manifest.batch_of.get(serial) is some(declared) and declared.lot == lot)
-    or scans.any(
-      scan => scan is :pack(scanned, _, batch) and scanned == serial and batch.lot == lot
-    )
+    or scans.any(scan => scan is :pack(pack, _) and pack.name == serial and pack.batch.lot == lot)
 }
 
 pub spec fn has_own_date(manifest: Manifest, scans: [Scan], serial: Code, date: Date) -> Bool {
   (manifest.batch_of.get(serial) is some(declared) and declared.expiry == date)
     or scans.any(
-      scan => scan is :pack(scanned, _, batch) and scanned == serial and batch.expiry == date
+      scan => scan is :pack(pack, _) and pack.name == serial and pack.batch.expiry == date
     )
 }
 
@@ -208,7 +203,7 @@ pub spec fn is_short_dated(
 }
 
 pub spec fn was_scanned_with(scans: [Scan], serial: Code, lot: Text) -> Bool {
-  scans.any(scan => scan is :pack(scanned, _, batch) and scanned == serial and batch.lot == lot)
+  scans.any(scan => scan is :pack(pack, _) and pack.name == serial and pack.batch.lot == lot)
 }
 
 // The pack is totalled under the least lot that was scanned on it, or else under the manifest's, or

@@ -1,5 +1,5 @@
 // A small delivery for tests. Each pack is named for its case.
-import ./codes { Batch, Code, Label }
+import ./codes { Code, Label, Pack }
 import ./manifests { Manifest }
 import ./scans { Scan }
 
@@ -24,12 +24,12 @@ pub fn manifest() -> Manifest { manifests.parse(listing) }
 fn place(found_in: Code?) -> Label? { Label { name: try found_in } }
 
 // These scans give no lot or date.
-pub fn pack(serial: Code, found_in: Code?) -> Scan { :pack(serial, place(found_in), Batch {}) }
+pub fn pack(name: Code, found_in: Code?) -> Scan { :pack(Pack { name }, place(found_in)) }
 
 pub fn sealed(name: Code, found_in: Code? = none) -> Scan {
-  :sealed(Label { name }, place(found_in))
+  :container(Label { name }, :sealed, place(found_in))
 }
 
 pub fn opened(name: Code, found_in: Code? = none) -> Scan {
-  :opened(Label { name }, place(found_in))
+  :container(Label { name }, :opened, place(found_in))
 }

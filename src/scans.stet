@@ -2,15 +2,18 @@
 import csv
 import system
 import unicode
-import ./codes { Batch, Code, Label, Pack }
+import ./codes { Code, Label, Pack }
 import ./manifests { Kind, Manifest }
 import ./notations { BadBarcode, Notation }
 
-// Only a case can be found on a pallet. Without a found_in, its scan doesn't say where it was.
+// Whether a case or a pallet was intact. One whose seal was broken counts as opened.
+pub type Seal = sealed | opened
+
+// Only a case can be found on a pallet. Without a found_in, a container's scan doesn't say where it
+// was, and a pack's says that it was loose.
 pub type Scan =
-  | sealed(label: Label, found_in: Label?)              // a case or a pallet was intact
-  | opened(label: Label, found_in: Label?)              // it was opened, or its seal was broken
-  | pack(serial: Code, found_in: Label?, batch: Batch)  // a loose pack was found in nothing
+  | container(label: Label, seal: Seal, found_in: Label?)
+  | pack(pack: Pack, found_in: Label?)
 
 pub data InvalidRow { line: Int, problem: Problem }
 
@@ -91,14 +94,14 @@ spec fn holds_place(cell: [u8], found_in: Label?, notation: Notation) -> Bool {
 
 spec fn Scan.is_written_as(self, word: [u8], code: [u8], place: [u8], notation: Notation) -> Bool {
   match self {
-    :sealed(label, found_in) => is_word(word, "sealed")
+    :container(label, seal, found_in) => is_word(
+      word,
+      if seal == :sealed { "sealed" } else { "opened" },
+    )
       and holds_label(code, label, notation)
       and holds_place(place, found_in, notation)
-    :opened(label, found_in) => is_word(word, "opened")
-      and holds_label(code, label, notation)
-      and holds_place(place, found_in, notation)
-    :pack(name, found_in, batch) => is_word(word, "pack")
-      and holds_pack(code, Pack { name, batch }, notation)
+    :pack(pack, found_in) => is_word(word, "pack")
+      and holds_pack(code, pack, notation)
       and holds_place(place, found_in, notation)
   }
 }
@@ -107,14 +110,14 @@ spec fn Scan.is_written_as(self, word: [u8], code: [u8], place: [u8], notation: 
 // declared pallet on anything, and a case on nothing but a pallet.
 pub spec fn Scan.fits(self, manifest: Manifest) -> Bool {
   match self {
-    :sealed(label, found_in) | :opened(label, found_in) => not manifest.case_of.has(label.name)
+    :container(label, _, found_in) => not manifest.case_of.has(label.name)
       and if found_in is some(pallet) {
         not manifest.pallets.has(label.name)
           and not manifest.cases.has(pallet.name)
           and not manifest.case_of.has(pallet.name)
       }
-    :pack(serial, found_in, _) => not manifest.cases.has(serial)
-      and not manifest.pallets.has(serial)
+    :pack(pack, found_in) => not manifest.cases.has(pack.name)
+      and not manifest.pallets.has(pack.name)
       and not (found_in is some(label) and manifest.case_of.has(label.name))
   }
 }
@@ -128,22 +131,16 @@ fn parse_row(manifest: Manifest, word: Str, written_code: Str, written_place: St
 
   code = codes.parse(written_code) else fail Problem.blank_code
   place = codes.parse(written_place)
-  match word.trim().lower_ascii() {
-    "sealed" => {
-      (label, found_in) = read_container(manifest, code, place)
-      :sealed(label, found_in)
-    }
-    "opened" => {
-      (label, found_in) = read_container(manifest, code, place)
-      :opened(label, found_in)
-    }
-    "pack" => {
-      Pack { name, batch } = take read_pack(manifest, code)
-      found_in = if take place is some(label) { read_label(manifest, label) } else { none }
-      :pack(name, found_in, batch)
-    }
-    else => fail Problem.unknown_scan(word)
+  lowered = word.trim().lower_ascii()
+  if lowered == "pack" {
+    pack = read_pack(manifest, code)
+    found_in = if take place is some(label) { read_label(manifest, label) } else { none }
+    return :pack(pack, found_in)
   }
+
+  seal = Seal.from_name(lowered) else fail Problem.unknown_scan(word)
+  (label, found_in) = read_container(manifest, code, place)
+  :container(label, seal, found_in)
 }
 
 fn column(headings: [Text], name: Str, line: Size) -> Int {

@@ -48,10 +48,10 @@ fn scanned_lots(scans: [Scan]) -> Map<Code, Text> {
   for at, scan in scans {
     invariant are_the_least_lots(lots, scans[..at])
 
-    :pack(serial, _, batch) = scan else continue
-    lot = batch.lot else continue
-    if lots.get(serial) is some(least) and least <= lot { continue }
-    lots[serial] = lot
+    :pack(pack, _) = scan else continue
+    lot = pack.batch.lot else continue
+    if lots.get(pack.name) is some(least) and least <= lot { continue }
+    lots[pack.name] = lot
   }
 
   lots

@@ -2,7 +2,7 @@
 import ./codes { Code, Label }
 import ./manifests { Manifest }
 import ./rules
-import ./scans { Scan }
+import ./scans { Scan, Seal }
 
 // Where a declared case stands. The packs in a trusted case are inferred.
 pub table Standing   | is_trusted: Bool {
@@ -31,7 +31,7 @@ pub fn strayed_from(manifest: Manifest, serial: Code, found_in: Label?) -> Code?
 }
 
 // A case can't have left one pallet for another unless both were opened.
-fn Evidence.add_place(edit self, manifest: Manifest, case: Label, found_in: Label?) {
+fn Evidence.open_pallets_if_strayed(edit self, manifest: Manifest, case: Label, found_in: Label?) {
   pallet = found_in else return
   home = manifest.cases.get(case.name)?.pallet
   if home == pallet.name { return }
@@ -41,18 +41,18 @@ fn Evidence.add_place(edit self, manifest: Manifest, case: Label, found_in: Labe
 
 fn Evidence.add(edit self, manifest: Manifest, scan: Scan) {
   match scan {
-    :sealed(label, found_in) => {
-      @sealed.add(label.name)
-      @add_place(manifest, label, found_in)
+    :container(label, seal, found_in) => {
+      match seal {
+        :sealed => @sealed.add(label.name)
+        :opened => @opened.add(label.name)
+      }
+
+      @open_pallets_if_strayed(manifest, label, found_in)
     }
-    :opened(label, found_in) => {
-      @opened.add(label.name)
-      @add_place(manifest, label, found_in)
-    }
-    :pack(serial, found_in, _) => {
-      @scanned_packs.add(serial)
+    :pack(pack, found_in) => {
+      @scanned_packs.add(pack.name)
       if found_in is some(label) { @opened.add(label.name) }
-      if strayed_from(manifest, serial, found_in) is some(home) {
+      if strayed_from(manifest, pack.name, found_in) is some(home) {
         @lost_a_pack.add(home)
         if manifest.cases[home].pallet is some(pallet) { @lost_a_pack.add(pallet) }
       }
@@ -201,17 +201,18 @@ pub proof fn no_inference_from_a_stray_cases_pallets(
   manifest: Manifest,
   scans: [Scan],
   stray: Label,
+  seal: Seal,
   found_on: Label,
   unseen: Code,
   case: Code,
   pallet: Code,
 ) {
-  require scans.has(:sealed(stray, found_on)) or scans.has(:opened(stray, found_on))
+  require scans.has(:container(stray, seal, found_on))
   require manifest.cases.get(stray.name)?.pallet != found_on.name
   require pallet == found_on.name or manifest.cases.get(stray.name)?.pallet == pallet
   require manifest.case_of.get(unseen) == case, manifest.cases.get(case)?.pallet == pallet
   claim if reconcile(manifest, scans).packs.get(unseen) == :inferred {
-    scans.any(scan => scan is :sealed(seen, _) and seen.name == case)
+    scans.any(scan => scan is :container(seen, :sealed, _) and seen.name == case)
   }
 }
 
