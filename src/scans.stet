@@ -15,6 +15,20 @@ pub type Scan =
   | container(label: Label, seal: Seal, found_in: Label?)
   | pack(pack: Pack, found_in: Label?)
 
+// What a row takes one of its codes for.
+pub table Role | wording: Str {
+  pack         | "a pack"
+  container    | "a case or a pallet"
+  pallet       | "a pallet"
+}
+
+table Role.suits(self, kind: Kind) -> Bool {
+  :pack      | :pack            => true
+  :container | :case or :pallet => true
+  :pallet    | :pallet          => true
+  _          | _                => false
+}
+
 pub data InvalidRow { line: Int, problem: Problem }
 
 pub type Problem =
@@ -22,9 +36,7 @@ pub type Problem =
   | unknown_scan(word: Text)
   | blank_code
   | bad_barcode(BadBarcode)
-  | not_a_pack(code: Code, kind: Kind)
-  | not_a_container(code: Code)
-  | not_a_pallet(code: Code, kind: Kind)
+  | wrong_kind(code: Code, declared: Kind, role: Role)
   | pallet_has_place(code: Code)
   | line_break
 
@@ -34,42 +46,31 @@ pub fn Problem.message(self) -> Text {
     :unknown_scan(word) => "the scan must be sealed, opened or pack, not \"{word}\""
     :blank_code => "the code is blank"
     :bad_barcode(cause) => cause.message()
-    :not_a_pack(code, kind) => "the manifest declares {code} as a {kind.name}, not a pack"
-    :not_a_container(code) => "the manifest declares {code} as a pack, not a case or a pallet"
-    :not_a_pallet(code, kind) => "the manifest declares {code} as a {kind.name}, not a pallet"
+    :wrong_kind(code, declared, role) =>
+      "the manifest declares {code} as a {declared.name}, not {role.wording}"
     :pallet_has_place(code) =>
       "the manifest declares {code} as a pallet, so it can't have a found_in"
     :line_break => "a cell has a line break, or a quote isn't closed"
   }
 }
 
-// A pack's serial number that passed for a label would hide a stray pack.
-fn read_label(manifest: Manifest, take code: Code) -> Label {
+// An undeclared code can have any role. A declared pack that passed for a label would hide a stray.
+fn check_role(manifest: Manifest, name: Code, role: Role) {
+  if manifest.kind_of(name) is some(kind) and not role.suits(kind) {
+    fail Problem.wrong_kind(name, kind, role)
+  }
+}
+
+fn read_label(manifest: Manifest, take code: Code, role: Role) -> Label {
   label = manifest.notation.read_label(code) catch cause { fail Problem.bad_barcode(cause) }
-  if manifest.kind_of(label.name) == :pack { fail Problem.not_a_container(label.name) }
+  check_role(manifest, label.name, role)
   label
 }
 
 fn read_pack(manifest: Manifest, take code: Code) -> Pack {
   pack = manifest.notation.read_pack(code) catch cause { fail Problem.bad_barcode(cause) }
-  if manifest.kind_of(pack.name) is some(kind) and kind != :pack {
-    fail Problem.not_a_pack(pack.name, kind)
-  }
-
+  check_role(manifest, pack.name, :pack)
   pack
-}
-
-// Reads the code and the found_in of a `sealed` or `opened` row.
-fn read_container(manifest: Manifest, take code: Code, take place: Code?) -> (Label, Label?) {
-  label = read_label(manifest, code)
-  written = take place else return (label, none)
-  if manifest.kind_of(label.name) == :pallet { fail Problem.pallet_has_place(label.name) }
-  pallet = manifest.notation.read_label(written) catch cause { fail Problem.bad_barcode(cause) }
-  if manifest.kind_of(pallet.name) is some(kind) and kind != :pallet {
-    fail Problem.not_a_pallet(pallet.name, kind)
-  }
-
-  (label, pallet)
 }
 
 spec fn is_word(cell: [u8], word: Str) -> Bool { cell.trim().lower_ascii() == word }
@@ -134,13 +135,15 @@ fn parse_row(manifest: Manifest, word: Str, written_code: Str, written_place: St
   lowered = word.trim().lower_ascii()
   if lowered == "pack" {
     pack = read_pack(manifest, code)
-    found_in = if take place is some(label) { read_label(manifest, label) } else { none }
-    return :pack(pack, found_in)
+    found_in = take place else return :pack(pack, none)
+    return :pack(pack, read_label(manifest, found_in, :container))
   }
 
   seal = Seal.from_name(lowered) else fail Problem.unknown_scan(word)
-  (label, found_in) = read_container(manifest, code, place)
-  :container(label, seal, found_in)
+  label = read_label(manifest, code, :container)
+  found_on = take place else return :container(label, seal, none)
+  if manifest.kind_of(label.name) == :pallet { fail Problem.pallet_has_place(label.name) }
+  :container(label, seal, read_label(manifest, found_on, :pallet))
 }
 
 fn column(headings: [Text], name: Str, line: Size) -> Int {
