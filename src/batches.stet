@@ -69,7 +69,7 @@ fn gather(manifest: Manifest, scans: [Scan]) -> Map<Code, Given> {
       dates: on_labels.dates_for(manifest, case),
     }
 
-    if manifest.batch_of.get(serial) is some(batch) { given.add(batch) }
+    if manifest.pack_batches.get(serial) is some(batch) { given.add(batch) }
     packs[serial] = given
   }
 

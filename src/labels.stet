@@ -54,18 +54,18 @@ pub fn gather(manifest: Manifest, scans: [Scan]) -> Labels {
   claim result.are_all_of(manifest, scans)
 
   var labels = Labels {}
-  for label, batch in manifest.batch_on {
+  for label, batch in manifest.label_batches {
     invariant every done: Code {
       every lot: Text {
         labels.has_lot(done, lot)
-          == (not _rest.has(done) and manifest.batch_on.get(done)?.lot == lot)
+          == (not _rest.has(done) and manifest.label_batches.get(done)?.lot == lot)
       }
     }
 
     invariant every done: Code {
       every date: Date {
         labels.has_date(done, date)
-          == (not _rest.has(done) and manifest.batch_on.get(done)?.expiry == date)
+          == (not _rest.has(done) and manifest.label_batches.get(done)?.expiry == date)
       }
     }
 

@@ -7,18 +7,18 @@ import ./notations { BadBarcode, Notation }
 pub type Kind = pack | case | pallet
 pub data Case { pallet: Code? }
 
-// Each collection is in the supplier's order.
+// Each collection is in the supplier's order. Only codes with a lot or a date have a batch.
 pub type Manifest {
-  pub readonly notation: Notation,                  // the scans have to be read in this one too
-  pub readonly case_of: Map<Code, Code> = Map(),    // by the pack's serial number
-  pub readonly batch_of: Map<Code, Batch> = Map(),  // only the packs that have a lot or a date
+  pub readonly notation: Notation,                // the scans have to be read in this one too
+  pub readonly case_of: Map<Code, Code> = Map(),  // by the pack's serial number
   pub readonly cases: Map<Code, Case> = Map(),
   pub readonly pallets: Set<Code> = Set(),
-  pub readonly batch_on: Map<Code, Batch> = Map(),  // only the labels that have a lot or a date
+  pub readonly pack_batches: Map<Code, Batch> = Map(),
+  pub readonly label_batches: Map<Code, Batch> = Map(),
 }
   claim every _, label in @case_of { @cases.has(label) }
-  claim every serial, _ in @batch_of { @case_of.has(serial) }
-  claim every label, _ in @batch_on { @cases.has(label) or @pallets.has(label) }
+  claim every serial, _ in @pack_batches { @case_of.has(serial) }
+  claim every label, _ in @label_batches { @cases.has(label) or @pallets.has(label) }
 
   // A code stands for one thing.
   claim every serial, _ in @case_of { not @cases.has(serial) and not @pallets.has(serial) }
@@ -60,25 +60,25 @@ spec fn labels_of(cases: [ListedCase], notation: Notation) -> [Text] {
 spec fn Manifest.has_pack(self, written: Str, label: Code) -> Bool {
   @notation.pack_in(written) is some(pack)
     and @case_of.get(pack.name) == label
-    and (@batch_of.get(pack.name) else Batch {}) == pack.batch
+    and (@pack_batches.get(pack.name) else Batch {}) == pack.batch
 }
 
-spec fn Manifest.has_batch_of(self, label: Label) -> Bool {
-  (@batch_on.get(label.name) else Batch {}) == label.batch
+spec fn Manifest.has_label_batch(self, label: Label) -> Bool {
+  (@label_batches.get(label.name) else Batch {}) == label.batch
 }
 
 // The case is on that pallet, and each of its packs is in it. Each has its own lot and date.
 spec fn Manifest.has_case(self, listed: ListedCase, pallet: Code?) -> Bool {
   @notation.label_in(listed.label) is some(label)
     and @cases.get(label.name) == Case { pallet }
-    and @has_batch_of(label)
+    and @has_label_batch(label)
     and every written in listed.packs { @has_pack(written, label.name) }
 }
 
 spec fn Manifest.has_pallet(self, listed: ListedPallet) -> Bool {
   @notation.label_in(listed.label) is some(label)
     and @pallets.has(label.name)
-    and @has_batch_of(label)
+    and @has_label_batch(label)
     and every case in listed.cases { @has_case(case, label.name) }
 }
 
@@ -98,12 +98,14 @@ spec fn Manifest.is_copy_of(self, pallets: [ListedPallet], loose: [ListedCase]) 
 spec fn Manifest.keeps(self, before: Manifest) -> Bool {
   @notation == before.notation
     and (every serial, label in before.case_of {
-      @case_of.get(serial) == label and @batch_of.get(serial) == before.batch_of.get(serial)
+      @case_of.get(serial) == label and @pack_batches.get(serial) == before.pack_batches.get(serial)
     })
     and (every label, case in before.cases {
-      @cases.get(label) == case and @batch_on.get(label) == before.batch_on.get(label)
+      @cases.get(label) == case and @label_batches.get(label) == before.label_batches.get(label)
     })
-    and (every label in before.pallets { @batch_on.get(label) == before.batch_on.get(label) })
+    and (every label in before.pallets {
+      @label_batches.get(label) == before.label_batches.get(label)
+    })
 }
 
 // `place` is where the listing has the code, as in "in case C1".
@@ -156,7 +158,7 @@ fn Manifest.add_case(edit self, listed: ListedCase, pallet: Code?) {
   place = if pallet is some(label) { "on pallet {label}" } else { "among the cases on no pallet" }
   Label { name: label, batch: on_label } = take @new_label(listed.label, :case, place)
   @cases[label] = Case { pallet }
-  if on_label != (Batch {}) { @batch_on[label] = on_label }
+  if on_label != (Batch {}) { @label_batches[label] = on_label }
 
   inside = "in case {label}"
   for at, written in listed.packs {
@@ -166,7 +168,7 @@ fn Manifest.add_case(edit self, listed: ListedCase, pallet: Code?) {
     invariant every done in listed.packs[..at] { @has_pack(done, label) }
 
     Pack { name, batch } = take @new_pack(written, inside)
-    if batch != (Batch {}) { @batch_of[name] = batch }
+    if batch != (Batch {}) { @pack_batches[name] = batch }
     @case_of[name] = label
   }
 }
@@ -212,7 +214,7 @@ fn from_listing(listing: Listing, notation: Notation) -> Manifest {
 
     label = manifest.new_label(pallet.label, :pallet, "among the pallets")
     manifest.pallets.add(label.name)
-    if label.batch != (Batch {}) { manifest.batch_on[label.name] = label.batch }
+    if label.batch != (Batch {}) { manifest.label_batches[label.name] = label.batch }
     manifest.add_cases(pallet.cases, label.name)
   }
 

@@ -545,7 +545,7 @@ pub proof fn a_contradicted_barcode_never_settles(
   other: Batch,
 ) {
   require manifest.notation == :gs1, scans.has(:pack(Pack { name: serial, batch: seen }, here))
-  require manifest.batch_of.get(serial) == other
+  require manifest.pack_batches.get(serial) == other
     or scans.has(:pack(Pack { name: serial, batch: other }, there))
   claim if build(manifest, scans, good_until, with_totals) returns report and report.is_settled() {
     (seen.lot is none or other.lot is none or seen.lot == other.lot)
@@ -572,7 +572,7 @@ pub proof fn a_contradicted_label_never_settles(
   label: Label,
 ) {
   require manifest.notation == :gs1, rules.is_under_label(manifest, scans, serial, label)
-  require manifest.batch_of.get(serial) == own
+  require manifest.pack_batches.get(serial) == own
     or scans.has(:pack(Pack { name: serial, batch: own }, place))
   claim if build(manifest, scans, good_until, with_totals) returns report and report.is_settled() {
     (own.lot is none or label.batch.lot is none or own.lot == label.batch.lot)
@@ -615,7 +615,7 @@ pub proof fn settling_vouches_for_each_unseen_date(
   require manifest.notation == :gs1, manifest.case_of.has(unseen)
   require not rules.was_scanned(scans, unseen)
   claim if build(manifest, scans, good_until, with_totals) returns report and report.is_settled() {
-    if manifest.batch_of.get(unseen)?.expiry is some(date) {
+    if manifest.pack_batches.get(unseen)?.expiry is some(date) {
       date >= good_until
     } else {
       any date: Date {

@@ -105,7 +105,7 @@ pub spec fn is_possible_copy(scans: [Scan], serial: Code) -> Bool {
 pub spec fn is_under_label(manifest: Manifest, scans: [Scan], serial: Code, label: Label) -> Bool {
   manifest.case_of.get(serial) is some(case)
     and (label.name == case or is_on(manifest, case, label.name))
-    and (manifest.batch_on.get(label.name) == label.batch or scans.any(scan => match scan {
+    and (manifest.label_batches.get(label.name) == label.batch or scans.any(scan => match scan {
       :container(scanned, _, found_in) => scanned == label or found_in == label
       :pack(_, found_in) => found_in == label
     }))
@@ -121,12 +121,12 @@ spec fn has_label(scan: Scan, wanted: fn(Label) -> Bool) -> Bool {
 
 // The manifest or a scan has the label with this lot.
 pub spec fn label_has_lot(manifest: Manifest, scans: [Scan], label: Code, lot: Text) -> Bool {
-  (manifest.batch_on.get(label) is some(declared) and declared.lot == lot)
+  (manifest.label_batches.get(label) is some(declared) and declared.lot == lot)
     or scans.any(scan => has_label(scan, seen => seen.name == label and seen.batch.lot == lot))
 }
 
 pub spec fn label_has_date(manifest: Manifest, scans: [Scan], label: Code, date: Date) -> Bool {
-  (manifest.batch_on.get(label) is some(declared) and declared.expiry == date)
+  (manifest.label_batches.get(label) is some(declared) and declared.expiry == date)
     or scans.any(scan => has_label(scan, seen => seen.name == label and seen.batch.expiry == date))
 }
 
@@ -153,12 +153,12 @@ pub spec fn takes_date(manifest: Manifest, scans: [Scan], serial: Code, date: Da
 
 // The manifest or a scan has the pack's own barcode with this lot.
 pub spec fn has_own_lot(manifest: Manifest, scans: [Scan], serial: Code, lot: Text) -> Bool {
-  (manifest.batch_of.get(serial) is some(declared) and declared.lot == lot)
+  (manifest.pack_batches.get(serial) is some(declared) and declared.lot == lot)
     or scans.any(scan => scan is :pack(pack, _) and pack.name == serial and pack.batch.lot == lot)
 }
 
 pub spec fn has_own_date(manifest: Manifest, scans: [Scan], serial: Code, date: Date) -> Bool {
-  (manifest.batch_of.get(serial) is some(declared) and declared.expiry == date)
+  (manifest.pack_batches.get(serial) is some(declared) and declared.expiry == date)
     or scans.any(
       scan => scan is :pack(pack, _) and pack.name == serial and pack.batch.expiry == date
     )
@@ -215,7 +215,7 @@ pub spec fn goes_under(manifest: Manifest, scans: [Scan], serial: Code, lot: Tex
     }
   }
 
-  if manifest.batch_of.get(serial)?.lot is some(declared) { return lot == declared }
+  if manifest.pack_batches.get(serial)?.lot is some(declared) { return lot == declared }
   is_least_taken(manifest, scans, serial, lot)
 }
 

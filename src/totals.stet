@@ -83,7 +83,7 @@ fn group_of(
   Group {
     product: barcodes.product_of(serial),
     lot: scanned.get(serial)
-      else manifest.batch_of.get(serial)?.lot
+      else manifest.pack_batches.get(serial)?.lot
       else least_lot_on_labels(serial, manifest, on_labels),
   }
 }
