@@ -6,6 +6,7 @@ import time { Date }
 import ./batches { Mismatch, ShortDated }
 import ./codes { Batch, Code, Label, Pack }
 import ./manifests { Manifest }
+import ./marks
 import ./rules
 import ./scans { Scan }
 import ./totals { Total }
@@ -396,11 +397,10 @@ pub fn build(
   cases = summarize_cases(manifest, verdict)
   declared = manifest.case_of.keys()
   surprises = find_surprises(manifest, scans)
-  findings = if manifest.notation == :gs1 {
-    batches.check(manifest, scans, good_until)
-  } else {
-    none
-  }
+  ledger = if manifest.notation == :gs1 { marks.gather(manifest, scans) } else { none }
+  unexpected = ascending(packs_with(verdict, :unexpected, verdict.packs.keys()))
+  findings =
+    ledger.map(gathered => batches.check(manifest, scans, gathered, unexpected, good_until))
 
   // Without this, the order of the packs needs a long search.
   prove every status: Status {
@@ -430,11 +430,11 @@ pub fn build(
     confirmed: packs_with(verdict, :confirmed, declared),
     inferred: packs_with(verdict, :inferred, declared),
     missing: packs_with(verdict, :missing, declared),
-    unexpected: ascending(packs_with(verdict, :unexpected, verdict.packs.keys())),
+    unexpected,
   }
 
-  if with_totals and manifest.notation == :gs1 {
-    report.totals = totals.add_up(report, manifest, scans)
+  if with_totals and ledger is some(gathered) {
+    report.totals = totals.add_up(report, manifest, scans, gathered)
   }
 
   // Whatever comes first in one of these lists shows that the delivery isn't settled.
@@ -553,10 +553,10 @@ pub proof fn a_contradicted_barcode_never_settles(
   }
 
   // All four are among what the rules compare.
-  prove if seen.lot is some(lot) { rules.has_lot(manifest, scans, serial, lot) }
-  prove if other.lot is some(lot) { rules.has_lot(manifest, scans, serial, lot) }
-  prove if seen.expiry is some(date) { rules.has_date(manifest, scans, serial, date) }
-  prove if other.expiry is some(date) { rules.has_date(manifest, scans, serial, date) }
+  prove if seen.lot is some(lot) { rules.has_mark(manifest, scans, serial, :lot(lot)) }
+  prove if other.lot is some(lot) { rules.has_mark(manifest, scans, serial, :lot(lot)) }
+  prove if seen.expiry is some(date) { rules.has_mark(manifest, scans, serial, :date(date)) }
+  prove if other.expiry is some(date) { rules.has_mark(manifest, scans, serial, :date(date)) }
 }
 
 // The harm: the pharmacy is told that it's done, while a pack's barcode contradicts the label of
@@ -580,10 +580,10 @@ pub proof fn a_contradicted_label_never_settles(
   }
 
   // All four are among what the rules compare.
-  prove if own.lot is some(lot) { rules.has_lot(manifest, scans, serial, lot) }
-  prove if label.batch.lot is some(lot) { rules.has_lot(manifest, scans, serial, lot) }
-  prove if own.expiry is some(date) { rules.has_date(manifest, scans, serial, date) }
-  prove if label.batch.expiry is some(date) { rules.has_date(manifest, scans, serial, date) }
+  prove if own.lot is some(lot) { rules.has_mark(manifest, scans, serial, :lot(lot)) }
+  prove if label.batch.lot is some(lot) { rules.has_mark(manifest, scans, serial, :lot(lot)) }
+  prove if own.expiry is some(date) { rules.has_mark(manifest, scans, serial, :date(date)) }
+  prove if label.batch.expiry is some(date) { rules.has_mark(manifest, scans, serial, :date(date)) }
 }
 
 // The harm: the pharmacy is told that it's done, and shelves a pack from a case or a pallet whose
@@ -619,7 +619,7 @@ pub proof fn settling_vouches_for_each_unseen_date(
       date >= good_until
     } else {
       any date: Date {
-        rules.takes_date(manifest, scans, unseen, date) and date >= good_until
+        rules.takes_from_label(manifest, scans, unseen, :date(date)) and date >= good_until
       }
     }
   }

@@ -1,7 +1,7 @@
 // The words that the claims use, each defined straight from the manifest and the list of scans.
 // None of this runs, and it shares nothing with the code that it judges.
 import time { Date }
-import ./codes { Code, Label }
+import ./codes { Batch, Code, Label }
 import ./manifests { Manifest }
 import ./scans { Scan }
 
@@ -119,72 +119,58 @@ spec fn has_label(scan: Scan, wanted: fn(Label) -> Bool) -> Bool {
   }
 }
 
-// The manifest or a scan has the label with this lot.
-pub spec fn label_has_lot(manifest: Manifest, scans: [Scan], label: Code, lot: Text) -> Bool {
-  (manifest.label_batches.get(label) is some(declared) and declared.lot == lot)
-    or scans.any(scan => has_label(scan, seen => seen.name == label and seen.batch.lot == lot))
+// A lot or a date. The same rules say which lots and which dates a pack has.
+pub spec type Mark = lot(Text) | date(Date)
+
+pub spec fn shows(batch: Batch, mark: Mark) -> Bool {
+  match mark {
+    :lot(lot) => batch.lot == lot
+    :date(date) => batch.expiry == date
+  }
 }
 
-pub spec fn label_has_date(manifest: Manifest, scans: [Scan], label: Code, date: Date) -> Bool {
-  (manifest.label_batches.get(label) is some(declared) and declared.expiry == date)
-    or scans.any(scan => has_label(scan, seen => seen.name == label and seen.batch.expiry == date))
+// The manifest or a scan has the label with this mark.
+pub spec fn label_shows(manifest: Manifest, scans: [Scan], label: Code, mark: Mark) -> Bool {
+  (manifest.label_batches.get(label) is some(batch) and shows(batch, mark))
+    or scans.any(scan => has_label(scan, seen => seen.name == label and shows(seen.batch, mark)))
 }
 
-// The packs that are declared in the case take this lot from its label or its pallet's.
-pub spec fn gives_lot(manifest: Manifest, scans: [Scan], case: Code, lot: Text) -> Bool {
-  label_has_lot(manifest, scans, case, lot)
-    or (manifest.cases.get(case)?.pallet is some(pallet)
-      and label_has_lot(manifest, scans, pallet, lot))
+// A pack has a mark in any of three ways: on its own barcode in the manifest, on its own barcode in
+// a scan, or on the label of its declared case or pallet.
+pub spec fn has_mark(manifest: Manifest, scans: [Scan], serial: Code, mark: Mark) -> Bool {
+  was_declared_with(manifest, serial, mark)
+    or was_scanned_with(scans, serial, mark)
+    or takes_from_label(manifest, scans, serial, mark)
 }
 
-pub spec fn gives_date(manifest: Manifest, scans: [Scan], case: Code, date: Date) -> Bool {
-  label_has_date(manifest, scans, case, date)
-    or (manifest.cases.get(case)?.pallet is some(pallet)
-      and label_has_date(manifest, scans, pallet, date))
+pub spec fn was_declared_with(manifest: Manifest, serial: Code, mark: Mark) -> Bool {
+  manifest.pack_batches.get(serial) is some(batch) and shows(batch, mark)
 }
 
-pub spec fn takes_lot(manifest: Manifest, scans: [Scan], serial: Code, lot: Text) -> Bool {
-  manifest.case_of.get(serial) is some(case) and gives_lot(manifest, scans, case, lot)
+pub spec fn was_scanned_with(scans: [Scan], serial: Code, mark: Mark) -> Bool {
+  scans.any(scan => scan is :pack(pack, _) and pack.name == serial and shows(pack.batch, mark))
 }
 
-pub spec fn takes_date(manifest: Manifest, scans: [Scan], serial: Code, date: Date) -> Bool {
-  manifest.case_of.get(serial) is some(case) and gives_date(manifest, scans, case, date)
-}
-
-// The manifest or a scan has the pack's own barcode with this lot.
-pub spec fn has_own_lot(manifest: Manifest, scans: [Scan], serial: Code, lot: Text) -> Bool {
-  (manifest.pack_batches.get(serial) is some(declared) and declared.lot == lot)
-    or scans.any(scan => scan is :pack(pack, _) and pack.name == serial and pack.batch.lot == lot)
-}
-
-pub spec fn has_own_date(manifest: Manifest, scans: [Scan], serial: Code, date: Date) -> Bool {
-  (manifest.pack_batches.get(serial) is some(declared) and declared.expiry == date)
-    or scans.any(
-      scan => scan is :pack(pack, _) and pack.name == serial and pack.batch.expiry == date
-    )
-}
-
-pub spec fn has_lot(manifest: Manifest, scans: [Scan], serial: Code, lot: Text) -> Bool {
-  has_own_lot(manifest, scans, serial, lot) or takes_lot(manifest, scans, serial, lot)
-}
-
-pub spec fn has_date(manifest: Manifest, scans: [Scan], serial: Code, date: Date) -> Bool {
-  has_own_date(manifest, scans, serial, date) or takes_date(manifest, scans, serial, date)
+pub spec fn takes_from_label(manifest: Manifest, scans: [Scan], serial: Code, mark: Mark) -> Bool {
+  manifest.case_of.get(serial) is some(case)
+    and (label_shows(manifest, scans, case, mark)
+      or (manifest.cases.get(case)?.pallet is some(pallet)
+        and label_shows(manifest, scans, pallet, mark)))
 }
 
 pub spec fn is_mismatch(manifest: Manifest, scans: [Scan], serial: Code) -> Bool {
   (any one: Text {
     any other: Text {
       one != other
-        and has_lot(manifest, scans, serial, one)
-        and has_lot(manifest, scans, serial, other)
+        and has_mark(manifest, scans, serial, :lot(one))
+        and has_mark(manifest, scans, serial, :lot(other))
     }
   })
     or any one: Date {
       any other: Date {
         one != other
-          and has_date(manifest, scans, serial, one)
-          and has_date(manifest, scans, serial, other)
+          and has_mark(manifest, scans, serial, :date(one))
+          and has_mark(manifest, scans, serial, :date(other))
       }
     }
 }
@@ -198,21 +184,21 @@ pub spec fn is_short_dated(
 ) -> Bool {
   day = good_until else return false
   (manifest.case_of.has(serial) or was_scanned(scans, serial))
-    and ((every date: Date { not has_date(manifest, scans, serial, date) })
-      or any date: Date { has_date(manifest, scans, serial, date) and date < day })
-}
-
-pub spec fn was_scanned_with(scans: [Scan], serial: Code, lot: Text) -> Bool {
-  scans.any(scan => scan is :pack(pack, _) and pack.name == serial and pack.batch.lot == lot)
+    and ((every date: Date { not has_mark(manifest, scans, serial, :date(date)) })
+      or any date: Date {
+        has_mark(manifest, scans, serial, :date(date)) and date < day
+      })
 }
 
 // The pack is totalled under the least lot that was scanned on it, or else under the manifest's, or
 // else under the least that it takes from a label.
 pub spec fn goes_under(manifest: Manifest, scans: [Scan], serial: Code, lot: Text?) -> Bool {
-  if any other: Text { was_scanned_with(scans, serial, other) } {
-    return lot is some(least) and was_scanned_with(scans, serial, least) and every other: Text {
-      if was_scanned_with(scans, serial, other) { least <= other }
-    }
+  if any other: Text { was_scanned_with(scans, serial, :lot(other)) } {
+    return lot is some(least)
+      and was_scanned_with(scans, serial, :lot(least))
+      and every other: Text {
+        if was_scanned_with(scans, serial, :lot(other)) { least <= other }
+      }
   }
 
   if manifest.pack_batches.get(serial)?.lot is some(declared) { return lot == declared }
@@ -221,9 +207,12 @@ pub spec fn goes_under(manifest: Manifest, scans: [Scan], serial: Code, lot: Tex
 
 // It's none if the pack takes no lot from a label.
 pub spec fn is_least_taken(manifest: Manifest, scans: [Scan], serial: Code, lot: Text?) -> Bool {
-  (if lot is some(least) { takes_lot(manifest, scans, serial, least) }) and every other: Text {
-    if takes_lot(manifest, scans, serial, other) { lot is some(least) and least <= other }
-  }
+  (if lot is some(least) { takes_from_label(manifest, scans, serial, :lot(least)) })
+    and every other: Text {
+      if takes_from_label(manifest, scans, serial, :lot(other)) {
+        lot is some(least) and least <= other
+      }
+    }
 }
 
 // Every declared pack and case is accounted for, nothing else has turned up, no pack has turned up
@@ -263,18 +252,12 @@ pub proof fn only_the_set_of_scans_counts(manifest: Manifest, scans: [Scan], oth
   }
 }
 
-pub proof fn same_batches_are_given(manifest: Manifest, scans: [Scan], others: [Scan]) {
+pub proof fn same_marks(manifest: Manifest, scans: [Scan], others: [Scan]) {
   require every scan in scans { others.has(scan) }
   require every scan in others { scans.has(scan) }
   claim every serial: Code {
-    every lot: Text {
-      has_lot(manifest, scans, serial, lot) == has_lot(manifest, others, serial, lot)
-    }
-  }
-
-  claim every serial: Code {
-    every date: Date {
-      has_date(manifest, scans, serial, date) == has_date(manifest, others, serial, date)
+    every mark: Mark {
+      has_mark(manifest, scans, serial, mark) == has_mark(manifest, others, serial, mark)
     }
   }
 }

@@ -3,8 +3,8 @@ part totals_proofs
 
 import ./barcodes
 import ./codes { Code }
-import ./labels { Labels }
 import ./manifests { Manifest }
+import ./marks { Ledger }
 import ./reports { Report }
 import ./rules
 import ./scans { Scan }
@@ -29,62 +29,19 @@ spec fn Group.count_in(self, serials: [Code], manifest: Manifest, scans: [Scan])
   serials.count(serial => @holds(serial, manifest, scans))
 }
 
-spec fn are_the_least_lots(lots: Map<Code, Text>, scans: [Scan]) -> Bool {
-  (every serial, lot in lots { rules.was_scanned_with(scans, serial, lot) })
-    and every serial: Code {
-      every lot: Text {
-        if rules.was_scanned_with(scans, serial, lot) {
-          lots.get(serial) is some(least) and least <= lot
-        }
-      }
-    }
-}
-
-// If a pack was scanned with several lots, this has the least, so the scans' order doesn't matter.
-fn scanned_lots(scans: [Scan]) -> Map<Code, Text> {
-  claim are_the_least_lots(result, scans)
-
-  var lots = Map<Code, Text>()
-  for at, scan in scans {
-    invariant are_the_least_lots(lots, scans[..at])
-
-    :pack(pack, _) = scan else continue
-    lot = pack.batch.lot else continue
-    if lots.get(pack.name) is some(least) and least <= lot { continue }
-    lots[pack.name] = lot
-  }
-
-  lots
-}
-
-fn least_lot_on_labels(serial: Code, manifest: Manifest, on_labels: Labels) -> Text? {
+// Of several lots from one source, the least is used, so that the scans' order doesn't matter.
+fn group_of(serial: Code, manifest: Manifest, ledger: Ledger) -> Group {
   claim every scans: List<Scan> {
-    if on_labels.are_all_of(manifest, scans) {
-      rules.is_least_taken(manifest, scans, serial, result)
-    }
-  }
-
-  case = try manifest.case_of.get(serial)
-  on_labels.lots_for(manifest, case).min()
-}
-
-fn group_of(
-  serial: Code,
-  manifest: Manifest,
-  scanned: Map<Code, Text>,
-  on_labels: Labels,
-) -> Group {
-  claim every scans: List<Scan> {
-    if are_the_least_lots(scanned, scans) and on_labels.are_all_of(manifest, scans) {
+    if ledger.sums_up(manifest, scans) {
       every group: Group { group.holds(serial, manifest, scans) == (group == result) }
     }
   }
 
   Group {
     product: barcodes.product_of(serial),
-    lot: scanned.get(serial)
+    lot: ledger.scanned_packs.get(serial)?.lots.min()
       else manifest.pack_batches.get(serial)?.lot
-      else least_lot_on_labels(serial, manifest, on_labels),
+      else ledger.from_labels(manifest, manifest.case_of.get(serial)).lots.min(),
   }
 }
 
@@ -107,27 +64,18 @@ spec fn are_the_counts(
     and have_groups(serials, manifest, scans)
 }
 
-fn count_by_group(
-  serials: [Code],
-  manifest: Manifest,
-  scanned: Map<Code, Text>,
-  on_labels: Labels,
-) -> Map<Group, Int> {
+fn count_by_group(serials: [Code], manifest: Manifest, ledger: Ledger) -> Map<Group, Int> {
   claim every scans: List<Scan> {
-    if are_the_least_lots(scanned, scans) and on_labels.are_all_of(manifest, scans) {
-      are_the_counts(result, serials, manifest, scans)
-    }
+    if ledger.sums_up(manifest, scans) { are_the_counts(result, serials, manifest, scans) }
   }
 
   var counts = Map<Group, Int>()
   for at, serial in serials {
     invariant every scans: List<Scan> {
-      if are_the_least_lots(scanned, scans) and on_labels.are_all_of(manifest, scans) {
-        are_the_counts(counts, serials[..at], manifest, scans)
-      }
+      if ledger.sums_up(manifest, scans) { are_the_counts(counts, serials[..at], manifest, scans) }
     }
 
-    counts.get_or_insert(group_of(serial, manifest, scanned, on_labels), 0) += 1
+    counts.get_or_insert(group_of(serial, manifest, ledger), 0) += 1
   }
 
   counts
@@ -190,16 +138,15 @@ pub spec fn count_each_pack_once(list: [Total], report: Report) -> Bool {
     and list.sum(total => total.unexpected) == report.unexpected.size
 }
 
-pub fn add_up(report: Report, manifest: Manifest, scans: [Scan]) -> List<Total> {
+pub fn add_up(report: Report, manifest: Manifest, scans: [Scan], ledger: Ledger) -> List<Total> {
+  proved require ledger.sums_up(manifest, scans)
   claim are_the_totals(result, report, manifest, scans)
   claim count_each_pack_once(result, report) by { columns_add_up(result, report, manifest, scans) }
 
-  scanned = scanned_lots(scans)
-  on_labels = labels.gather(manifest, scans)
-  confirmed = count_by_group(report.confirmed, manifest, scanned, on_labels)
-  inferred = count_by_group(report.inferred, manifest, scanned, on_labels)
-  missing = count_by_group(report.missing, manifest, scanned, on_labels)
-  unexpected = count_by_group(report.unexpected, manifest, scanned, on_labels)
+  confirmed = count_by_group(report.confirmed, manifest, ledger)
+  inferred = count_by_group(report.inferred, manifest, ledger)
+  missing = count_by_group(report.missing, manifest, ledger)
+  unexpected = count_by_group(report.unexpected, manifest, ledger)
   groups = in_order(confirmed.keys() + inferred.keys() + missing.keys() + unexpected.keys())
   groups.map(group => Total {
     product: group.product,

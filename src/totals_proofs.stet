@@ -92,7 +92,8 @@ proof fn same_counts(serials: [Code], manifest: Manifest, scans: [Scan], others:
   } by {
     prove every serial: Code {
       every lot: Text {
-        rules.was_scanned_with(scans, serial, lot) == rules.was_scanned_with(others, serial, lot)
+        rules.was_scanned_with(scans, serial, :lot(lot))
+          == rules.was_scanned_with(others, serial, :lot(lot))
       }
     }
   }
