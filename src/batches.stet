@@ -12,19 +12,6 @@ pub data Mismatch { serial: Code, lots: List<Text>, dates: List<Date> }
 // `date` is the pack's earliest.
 pub data ShortDated { serial: Code, declared_in: Code?, date: Date? }
 
-fn disagree(found: Marks) -> Bool {
-  found.lots.any(lot => lot != found.lots[0]) or found.dates.any(date => date != found.dates[0])
-}
-
-fn mismatch(serial: Code, found: Marks) -> Mismatch {
-  claim result.serial == serial and result.is_in_order()
-  claim every lot: Text { result.lots.has(lot) == found.has(:lot(lot)) }
-  claim every date: Date { result.dates.has(date) == found.has(:date(date)) }
-
-  Marks { lots, dates } = take found.tidied()
-  Mismatch { serial, lots, dates }
-}
-
 spec fn Mismatch.is_in_order(self) -> Bool {
   @lots.strictly_sorted((one, other) => one < other)
     and @dates.strictly_sorted((one, other) => one < other)
@@ -39,6 +26,25 @@ spec fn Mismatch.is_complete(self, manifest: Manifest, scans: [Scan]) -> Bool {
       @dates.has(date) == rules.has_mark(manifest, scans, @serial, :date(date))
     })
     and @is_in_order()
+}
+
+fn as_mismatch(serial: Code, found: Marks) -> Mismatch? {
+  claim every manifest: Manifest {
+    every scans: List<Scan> {
+      if found.are_all_of(manifest, scans, serial) {
+        (result is not none) == rules.is_mismatch(manifest, scans, serial)
+          and if result is some(mismatch) {
+            mismatch.serial == serial and mismatch.is_complete(manifest, scans)
+          }
+      }
+    }
+  }
+
+  has_one_lot = found.lots.all(lot => lot == found.lots[0])
+  if has_one_lot and found.dates.all(date => date == found.dates[0]) { return none }
+  var listed = copy found
+  listed.tidy()
+  Mismatch { serial, lots: listed.lots, dates: listed.dates }
 }
 
 pub spec fn are_the_mismatches(list: [Mismatch], manifest: Manifest, scans: [Scan]) -> Bool {
@@ -60,6 +66,32 @@ spec fn ShortDated.is_complete(self, manifest: Manifest, scans: [Scan]) -> Bool 
     }
 }
 
+// Without a day to reach, no pack is short-dated.
+fn as_short_dated(
+  serial: Code,
+  declared_in: Code?,
+  found: Marks,
+  good_until: Date?,
+) -> ShortDated? {
+  claim every manifest: Manifest {
+    every scans: List<Scan> {
+      if found.are_all_of(manifest, scans, serial)
+          and declared_in == manifest.case_of.get(serial)
+          and (declared_in is not none or rules.was_scanned(scans, serial)) {
+        (result is not none) == rules.is_short_dated(manifest, scans, good_until, serial)
+          and if result is some(short) {
+            short.serial == serial and short.is_complete(manifest, scans)
+          }
+      }
+    }
+  }
+
+  day = try good_until
+  earliest = found.dates.min()
+  if earliest is some(date) and date >= day { return none }
+  ShortDated { serial, declared_in, date: earliest }
+}
+
 pub spec fn are_the_short_dated(
   list: [ShortDated],
   manifest: Manifest,
@@ -74,17 +106,38 @@ pub spec fn are_the_short_dated(
     and list.strictly_sorted((one, other) => one.serial < other.serial)
 }
 
-pub data Findings { mismatches: List<Mismatch>, short_dated: List<ShortDated> }
+pub data Findings { mismatches: List<Mismatch> = [], short_dated: List<ShortDated> = [] }
 
-// Without a day to reach, no pack is short-dated.
 fn Findings.add(edit self, serial: Code, declared_in: Code?, found: Marks, good_until: Date?) {
-  if good_until is some(day) and (found.dates.is_empty() or found.dates.any(date => date < day)) {
-    @short_dated.push(ShortDated { serial, declared_in, date: found.dates.min() })
+  if take as_mismatch(serial, found) is some(mismatch) { @mismatches.push(mismatch) }
+  if take as_short_dated(serial, declared_in, found, good_until) is some(short) {
+    @short_dated.push(short)
   }
-
-  if disagree(found) { @mismatches.push(mismatch(serial, found)) }
 }
 
+// Each list has what it should for the packs that are done, in any order, and nothing else.
+spec fn Findings.cover(
+  self,
+  is_done: fn(Code) -> Bool,
+  manifest: Manifest,
+  scans: [Scan],
+  good_until: Date?,
+) -> Bool {
+  (every serial: Code {
+    @mismatches.any(found => found.serial == serial)
+      == (is_done(serial) and rules.is_mismatch(manifest, scans, serial))
+  })
+    and (every serial: Code {
+      @short_dated.any(found => found.serial == serial)
+        == (is_done(serial) and rules.is_short_dated(manifest, scans, good_until, serial))
+    })
+    and (every found in @mismatches { found.is_complete(manifest, scans) })
+    and (every found in @short_dated { found.is_complete(manifest, scans) })
+    and @mismatches.all_distinct(found => found.serial)
+    and @short_dated.all_distinct(found => found.serial)
+}
+
+// `unexpected` has the packs that were scanned but not declared.
 pub fn check(
   manifest: Manifest,
   scans: [Scan],
@@ -102,12 +155,26 @@ pub fn check(
   claim are_the_mismatches(result.mismatches, manifest, scans)
   claim are_the_short_dated(result.short_dated, manifest, scans, good_until)
 
-  var findings = Findings { mismatches: [], short_dated: [] }
+  var findings = Findings {}
   for serial, case in manifest.case_of {
+    invariant findings.cover(
+      done => manifest.case_of.has(done) and not _rest.has(done),
+      manifest,
+      scans,
+      good_until,
+    )
+
     findings.add(serial, case, ledger.of_pack(manifest, serial, case), good_until)
   }
 
-  for serial in unexpected {
+  for at, serial in unexpected {
+    invariant findings.cover(
+      done => manifest.case_of.has(done) or unexpected[..at].has(done),
+      manifest,
+      scans,
+      good_until,
+    )
+
     findings.add(serial, none, ledger.of_pack(manifest, serial, none), good_until)
   }
 

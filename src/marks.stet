@@ -5,7 +5,7 @@ import ./manifests { Manifest }
 import ./rules { Mark }
 import ./scans { Scan }
 
-// The lots and dates from any number of barcodes. Repeats are kept until `tidied`, since searching
+// The lots and dates from any number of barcodes. Repeats are kept until `tidy`, since searching
 // for them would be slow where there are many lots.
 pub data Marks { lots: List<Text> = [], dates: List<Date> = [] }
 
@@ -33,16 +33,17 @@ fn Marks.add_all(edit self, other: Marks) {
   @dates.extend(other.dates)
 }
 
-// Returns both lists in order, and without repeats.
-pub fn Marks.tidied(self) -> Marks {
-  claim every mark: Mark { result.has(mark) == @has(mark) }
-  claim result.lots.strictly_sorted((one, other) => one < other)
-  claim result.dates.strictly_sorted((one, other) => one < other)
+// Sorts both lists, and drops their repeats.
+pub fn Marks.tidy(edit self) {
+  claim every lot: Text { @lots.has(lot) == (old @lots).has(lot) }
+  claim every date: Date { @dates.has(date) == (old @dates).has(date) }
+  claim @lots.strictly_sorted((one, other) => one < other)
+  claim @dates.strictly_sorted((one, other) => one < other)
 
-  var lots = @lots.sorted(), dates = @dates.sorted()
-  lots.dedup()
-  dates.dedup()
-  Marks { lots, dates }
+  @lots.sort()
+  @lots.dedup()
+  @dates.sort()
+  @dates.dedup()
 }
 
 // Only codes with a lot or a date have an entry. Packs and labels are kept apart, since an
@@ -106,7 +107,7 @@ pub fn gather(manifest: Manifest, scans: [Scan]) -> Ledger {
   }
 
   // A label is scanned again with each pack that's found in it, and each of its packs gets a copy.
-  for _, edit marks in ledger.labels { marks = marks.tidied() }
+  for _, edit marks in ledger.labels { marks.tidy() }
   ledger
 }
 
