@@ -1,4 +1,4 @@
-// What a code stands for, in either notation, and how to print one safely.
+// What a code stands for, in either notation, and how codes are sorted and printed.
 import time { Date }
 import unicode
 
@@ -24,6 +24,16 @@ pub fn parse(written: Str) -> Code? {
 
 expect parse(" 007a\u{a0}") == "007a"
 expect parse(" \t") is none
+
+pub spec fn is_ascending(list: [Code]) -> Bool { list.strictly_sorted((one, other) => one < other) }
+
+pub fn ascending(list: [Code]) -> List<Code> {
+  proved require list.all_distinct(code => code)
+  claim is_ascending(result)
+  claim is_permutation(result, list)
+
+  list.sorted()
+}
 
 // Unicode calls the listed ones printable and not ignorable, but they're drawn as nothing: the
 // blank Braille pattern, two blank hieroglyphs, the Khitan filler and the null notehead.

@@ -4,21 +4,17 @@ part reports_proofs
 import json { Json }
 import time { Date }
 import ./batches { Mismatch, ShortDated }
-import ./codes { Batch, Code, Label, Pack }
+import ./codes { Batch, Code, Label, Pack, ascending, is_ascending }
+import ./copies { PossibleCopy }
 import ./manifests { Manifest }
 import ./marks
 import ./rules
 import ./scans { Scan }
+import ./surprises { Surprise }
 import ./totals { Total }
 import ./trust { Standing, Status, Verdict }
 
 pub data CaseSummary { pallet: Code?, standing: Standing, missing_packs: Int = 0 }
-
-// A place where a pack was found although it wasn't declared there.
-pub data Surprise { serial: Code, declared_in: Code?, found_in: Code? }
-
-// A serial number that was scanned in more than one place, so it may be on a falsified pack.
-pub data PossibleCopy { serial: Code, loose: Bool, found_in: List<Code> }
 
 pub data Report {
   cases_to_open: List<Code>,
@@ -51,16 +47,6 @@ pub fn Report.is_settled(self) -> Bool {
 }
 
 spec fn times_in(list: [Code], code: Code) -> Int { list.count(item => item == code) }
-
-spec fn is_ascending(list: [Code]) -> Bool { list.strictly_sorted((one, other) => one < other) }
-
-fn ascending(codes: [Code]) -> List<Code> {
-  proved require codes.all_distinct(code => code)
-  claim is_ascending(result)
-  claim is_permutation(result, codes)
-
-  codes.sorted()
-}
 
 fn packs_with(verdict: Verdict, status: Status, serials: [Code]) -> List<Code> {
   proved require serials.all_distinct(serial => serial)
@@ -162,146 +148,6 @@ fn cases_to_open(cases: Map<Code, CaseSummary>, undeclared: [Code]) -> List<Code
   most_missing_first(cases, standing => standing == :lost_a_pack) + ascending(undeclared)
 }
 
-// A scan found the pack there, and the manifest has it somewhere else or nowhere.
-spec fn Surprise.is_due(self, manifest: Manifest, scans: [Scan]) -> Bool {
-  rules.was_found(scans, @serial, @found_in)
-    and @declared_in == manifest.case_of.get(@serial)
-    and (@declared_in is none or @declared_in != @found_in)
-}
-
-// By serial number and then by place, with a loose pack first.
-spec fn Surprise.goes_before(self, other: Surprise) -> Bool {
-  if @serial != other.serial { return @serial < other.serial }
-  later = other.found_in else return false
-  earlier = @found_in else return true
-  earlier < later
-}
-
-spec fn are_the_surprises(list: [Surprise], manifest: Manifest, scans: [Scan]) -> Bool {
-  (every surprise: Surprise { list.has(surprise) == surprise.is_due(manifest, scans) })
-    and list.strictly_sorted((one, other) => one.goes_before(other))
-}
-
-fn find_surprises(manifest: Manifest, scans: [Scan]) -> List<Surprise> {
-  claim are_the_surprises(result, manifest, scans)
-  claim show_each_copy(result, scans) by { each_copy_is_a_surprise(result, manifest, scans) }
-
-  var surprises = List<Surprise>()
-  for at, scan in scans {
-    invariant every surprise: Surprise {
-      surprises.has(surprise) == surprise.is_due(manifest, scans[..at])
-    }
-
-    :pack(pack, found_in) = scan else continue
-    declared_in = manifest.case_of.get(pack.name)
-    if declared_in is none or trust.strayed_from(manifest, pack.name, found_in) is not none {
-      surprises.push(Surprise { serial: pack.name, declared_in, found_in: found_in?.name })
-    }
-  }
-
-  surprises.sort_by(
-    surprise => (surprise.serial[..], surprise.found_in.map(label => label[..]) else "")
-  )
-  prove surprises.sorted((one, other) => one.goes_before(other))
-  prove every one in surprises { one.declared_in == manifest.case_of.get(one.serial) }
-  surprises.dedup()
-  prove surprises.sorted((one, other) => one.goes_before(other))
-  prove every one in surprises { one.declared_in == manifest.case_of.get(one.serial) }
-  prove every at in 1..surprises.size { surprises[at - 1].goes_before(surprises[at]) }
-  surprises
-}
-
-// Each surprise was really scanned, and each possible copy has one.
-spec fn show_each_copy(surprises: [Surprise], scans: [Scan]) -> Bool {
-  (every surprise in surprises { rules.was_found(scans, surprise.serial, surprise.found_in) })
-    and every serial: Code {
-      if rules.is_possible_copy(scans, serial) {
-        surprises.any(surprise => surprise.serial == serial)
-      }
-    }
-}
-
-// Of two places, one must be a surprise. So the usual pack, which has none, needn't be tracked.
-fn serials_in_two_places(scans: [Scan], surprises: [Surprise]) -> Set<Code> {
-  proved require show_each_copy(surprises, scans)
-  claim every serial: Code { result.has(serial) == rules.is_possible_copy(scans, serial) }
-
-  one_place = Map.of(surprises, surprise => (surprise.serial[..], surprise.found_in))
-  prove every surprise in surprises { one_place.has(surprise.serial) }
-  prove every serial: Code {
-    if one_place.get(serial) is some(place) { rules.was_found(scans, serial, place) }
-  }
-
-  var serials = Set<Code>()
-  for at, scan in scans {
-    invariant every serial in serials { rules.is_possible_copy(scans, serial) }
-    invariant every done in scans[..at] {
-      if done is :pack(pack, found_in) and one_place.get(pack.name) is some(place) {
-        place == found_in?.name or serials.has(pack.name)
-      }
-    }
-
-    :pack(pack, found_in) = scan else continue
-    if one_place.get(pack.name) is some(place) and place != found_in?.name {
-      serials.add(pack.name)
-    }
-  }
-
-  serials
-}
-
-data Places { loose: Bool = false, labels: Set<Code> = Set() }
-
-fn Places.to_copy(self, serial: Code) -> PossibleCopy {
-  claim result.serial == serial and result.loose == @loose and is_ascending(result.found_in)
-  claim every label: Code { result.found_in.has(label) == @labels.has(label) }
-
-  PossibleCopy { serial, loose: @loose, found_in: ascending(@labels.keys()) }
-}
-
-// It has each place where its serial number was scanned, and no other.
-spec fn PossibleCopy.has_its_places(self, scans: [Scan]) -> Bool {
-  @loose == rules.was_found(scans, @serial, none)
-    and (every label: Code {
-      @found_in.has(label) == rules.was_found(scans, @serial, label)
-    })
-    and is_ascending(@found_in)
-}
-
-spec fn are_the_copies(list: [PossibleCopy], scans: [Scan]) -> Bool {
-  (every serial: Code {
-    list.any(found => found.serial == serial) == rules.is_possible_copy(scans, serial)
-  })
-    and (every found in list { found.has_its_places(scans) })
-    and list.strictly_sorted((one, other) => one.serial < other.serial)
-}
-
-fn find_possible_copies(scans: [Scan], surprises: [Surprise]) -> List<PossibleCopy> {
-  proved require show_each_copy(surprises, scans)
-  claim are_the_copies(result, scans)
-
-  serials = serials_in_two_places(scans, surprises)
-  var places = Map<Code, Places>()
-  for at, scan in scans {
-    invariant every serial: Code {
-      places.has(serial) == (serials.has(serial) and rules.was_scanned(scans[..at], serial))
-    }
-
-    invariant every serial, found in places {
-      found.loose == rules.was_found(scans[..at], serial, none) and every label: Code {
-        found.labels.has(label) == rules.was_found(scans[..at], serial, label)
-      }
-    }
-
-    :pack(pack, found_in) = scan else continue
-    if not serials.has(pack.name) { continue }
-    edit found = places.get_or_insert(pack.name, Places {})
-    if found_in is some(label) { found.labels.add(label.name) } else { found.loose = true }
-  }
-
-  ascending(places.keys()).map(serial => places[serial].to_copy(serial))
-}
-
 // The list has each pack that's due this status once, and nothing else.
 spec fn lists_exactly(list: [Code], status: Status, manifest: Manifest, scans: [Scan]) -> Bool {
   every serial: Code {
@@ -373,8 +219,8 @@ pub fn build(
   // The harm: a pack is booked in or claimed for twice, or not at all.
   claim if result.totals is some(list) { totals.count_each_pack_once(list, result) }
 
-  claim are_the_copies(result.possible_copies, scans)
-  claim are_the_surprises(result.surprises, manifest, scans)
+  claim copies.are_the_copies(result.possible_copies, scans)
+  claim surprises.are_the_surprises(result.surprises, manifest, scans)
   claim result.is_settled() == rules.is_settled(manifest, scans, good_until)
 
   claim result.cases.keys() == manifest.cases.keys()
@@ -396,7 +242,7 @@ pub fn build(
   verdict = trust.reconcile(manifest, scans)
   cases = summarize_cases(manifest, verdict)
   declared = manifest.case_of.keys()
-  surprises = find_surprises(manifest, scans)
+  surprising = surprises.find(manifest, scans)
   ledger = if manifest.notation == :gs1 { marks.gather(manifest, scans) } else { none }
   unexpected = ascending(packs_with(verdict, :unexpected, verdict.packs.keys()))
   findings =
@@ -423,8 +269,8 @@ pub fn build(
     undeclared_labels: ascending(verdict.undeclared_unopened + verdict.undeclared_opened),
     mismatches: findings?.mismatches,
     short_dated: findings?.short_dated,
-    possible_copies: find_possible_copies(scans, surprises),
-    surprises,
+    possible_copies: copies.find(manifest, scans, surprising),
+    surprises: surprising,
     totals: none,
     cases,
     confirmed: packs_with(verdict, :confirmed, declared),

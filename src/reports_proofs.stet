@@ -30,12 +30,12 @@ proof fn same_but_for_totals(
       same_cases(one.cases, other.cases)
       one_urgent_order(one.cases_to_open, other.cases_to_open, one.cases)
       one_urgent_order(one.cases_to_find, other.cases_to_find, one.cases)
-      one_ascending_order(one.undeclared_labels, other.undeclared_labels)
+      same_members_sorted(one.undeclared_labels, other.undeclared_labels, (x, y) => x < y)
       prove every serial: Code {
         times_in(one.unexpected, serial) == times_in(other.unexpected, serial)
       }
 
-      one_ascending_order(one.unexpected, other.unexpected)
+      same_members_sorted(one.unexpected, other.unexpected, (x, y) => x < y)
       if one.mismatches is some(these) and other.mismatches is some(those) {
         batches.same_mismatches(these, those, manifest, scans, others)
       }
@@ -44,8 +44,8 @@ proof fn same_but_for_totals(
         batches.same_short_dated(these, those, manifest, scans, others, good_until)
       }
 
-      same_copies(one.possible_copies, other.possible_copies, scans, others)
-      same_surprises(one.surprises, other.surprises, manifest, scans, others)
+      copies.same_copies(one.possible_copies, other.possible_copies, scans, others)
+      surprises.same_surprises(one.surprises, other.surprises, manifest, scans, others)
     }
   }
 }
@@ -87,58 +87,4 @@ proof fn one_urgent_order(one: [Code], other: [Code], cases: Map<Code, CaseSumma
   claim identical(one, other)
 
   same_members_sorted(one, other, (a, b) => is_more_urgent(cases, a, b))
-}
-
-proof fn one_ascending_order(one: [Code], other: [Code]) {
-  require is_ascending(one), is_ascending(other)
-  require every code: Code { one.has(code) == other.has(code) }
-  claim identical(one, other)
-
-  same_members_sorted(one, other, (a, b) => a < b)
-}
-
-proof fn same_surprises(
-  one: [Surprise],
-  other: [Surprise],
-  manifest: Manifest,
-  scans: [Scan],
-  others: [Scan],
-) {
-  require every scan in scans { others.has(scan) }
-  require every scan in others { scans.has(scan) }
-  require are_the_surprises(one, manifest, scans), are_the_surprises(other, manifest, others)
-  claim identical(one, other)
-
-  same_members_sorted(one, other, (a, b) => a.goes_before(b))
-}
-
-proof fn same_copies(one: [PossibleCopy], other: [PossibleCopy], scans: [Scan], others: [Scan]) {
-  require every scan in scans { others.has(scan) }
-  require every scan in others { scans.has(scan) }
-  require are_the_copies(one, scans), are_the_copies(other, others)
-  claim identical(one, other)
-
-  prove every a in one {
-    every b in other {
-      if a.serial == b.serial { identical(a, b) }
-    }
-  } by {
-    if a.serial == b.serial { one_ascending_order(a.found_in, b.found_in) }
-  }
-
-  same_members_sorted(one, other, (a, b) => a.serial < b.serial)
-}
-
-proof fn each_copy_is_a_surprise(surprises: [Surprise], manifest: Manifest, scans: [Scan]) {
-  require are_the_surprises(surprises, manifest, scans)
-  claim show_each_copy(surprises, scans)
-
-  prove every serial: Code {
-    every found_in: Code? {
-      declared_in = manifest.case_of.get(serial)
-      if rules.was_found(scans, serial, found_in) and found_in != declared_in {
-        surprises.has(Surprise { serial, declared_in, found_in })
-      }
-    }
-  }
 }

@@ -3,8 +3,10 @@ import time { Date }
 import unicode
 import ./batches { Mismatch, ShortDated }
 import ./codes { Code }
+import ./copies { PossibleCopy }
 import ./manifests { Manifest }
-import ./reports { PossibleCopy, Report, Surprise }
+import ./reports { Report }
+import ./surprises { Surprise }
 import ./totals { Total }
 import ./trust { Standing }
 
