@@ -4,6 +4,7 @@ part reports_proofs
 import json { Json }
 import time { Date }
 import ./batches { Mismatch, ShortDated }
+import ./case_lists { CaseSummary }
 import ./codes { Batch, Code, Label, Pack, ascending, is_ascending }
 import ./copies { PossibleCopy }
 import ./manifests { Manifest }
@@ -12,13 +13,11 @@ import ./rules
 import ./scans { Scan }
 import ./surprises { Surprise }
 import ./totals { Total }
-import ./trust { Standing, Status, Verdict }
-
-pub data CaseSummary { pallet: Code?, standing: Standing, missing_packs: Int = 0 }
+import ./trust { Status, Verdict }
 
 pub data Report {
   cases_to_open: List<Code>,
-  cases_to_find: List<Code>,  // nothing speaks against these, so their own labels would settle them
+  cases_to_find: List<Code>,
   undeclared_labels: List<Code>,
   mismatches: List<Mismatch>?,  // this and the next are none unless the codes are barcodes
   short_dated: List<ShortDated>?,
@@ -58,94 +57,6 @@ fn packs_with(verdict: Verdict, status: Status, serials: [Code]) -> List<Code> {
   }
 
   serials.filter(serial => verdict.packs[serial] == status)
-}
-
-spec fn missing_among(packs: [MapEntry<Code, Code>], verdict: Verdict, label: Code) -> Int {
-  packs.count(pack => pack.value == label and verdict.packs.get(pack.key) == :missing)
-}
-
-fn summarize_cases(manifest: Manifest, verdict: Verdict) -> Map<Code, CaseSummary> {
-  claim every label: Code { result.has(label) == manifest.cases.has(label) }
-  claim result.keys() == manifest.cases.keys()
-  claim every label, summary in result {
-    verdict.cases.get(label) == summary.standing and manifest.cases[label].pallet == summary.pallet
-  }
-
-  claim every label, summary in result {
-    summary.missing_packs == missing_among(manifest.case_of.entry_list(), verdict, label)
-  }
-
-  var summaries = Map<Code, CaseSummary>()
-  for label, case in manifest.cases {
-    invariant summaries.keys() + _rest.keys() == manifest.cases.keys()
-    invariant every _, summary in summaries { summary.missing_packs == 0 }
-
-    summaries[label] = CaseSummary { pallet: case.pallet, standing: verdict.cases[label] }
-  }
-
-  spec packs = manifest.case_of.entry_list()
-  spec var done = 0
-  for serial, label in manifest.case_of {
-    invariant 0 <= done <= packs.size and _rest.entry_list() == packs[done..]
-    invariant summaries.keys() == manifest.cases.keys()
-    invariant every counted: Code {
-      if summaries.get(counted) is some(summary) {
-        summary.missing_packs == missing_among(packs[..done], verdict, counted)
-      }
-    }
-
-    prove packs[done].key == serial and packs[done].value == label
-    prove every counted: Code {
-      missing_among(packs[..done + 1], verdict, counted)
-        == missing_among(packs[..done], verdict, counted)
-          + Int(counted == label and verdict.packs.get(serial) == :missing)
-    }
-
-    if verdict.packs[serial] == :missing { summaries[label].missing_packs += 1 }
-    spec done += 1
-  }
-
-  summaries
-}
-
-// Declared cases go by their missing packs and then by the supplier's order. The rest come after
-// them, by label.
-spec fn is_more_urgent(cases: Map<Code, CaseSummary>, one: Code, other: Code) -> Bool {
-  first = cases.get(one) else return not cases.has(other) and one < other
-  second = cases.get(other) else return true
-  first.missing_packs > second.missing_packs
-    or (first.missing_packs == second.missing_packs and appears_before(cases.keys(), one, other))
-}
-
-spec fn has_most_urgent_first(list: [Code], cases: Map<Code, CaseSummary>) -> Bool {
-  every later in 0..list.size {
-    every at in 0..later { is_more_urgent(cases, list[at], list[later]) }
-  }
-}
-
-// The case that could settle the most packs comes first. Ties keep the supplier's order.
-fn most_missing_first(cases: Map<Code, CaseSummary>, wanted: fn(Standing) -> Bool) -> List<Code> {
-  claim every label: Code {
-    result.has(label) == (cases.get(label) is some(case) and wanted(case.standing))
-  }
-
-  claim has_most_urgent_first(result, cases)
-
-  cases.keys()
-    .filter(label => wanted(cases[label].standing))
-    .sorted_by(label => -cases[label].missing_packs)
-}
-
-fn cases_to_open(cases: Map<Code, CaseSummary>, undeclared: [Code]) -> List<Code> {
-  proved require undeclared.all_distinct(label => label)
-  proved require every label in undeclared { not cases.has(label) }
-  claim every label: Code {
-    result.has(label) == (cases.get(label)?.standing == :lost_a_pack or undeclared.has(label))
-  }
-
-  claim has_most_urgent_first(result, cases)
-
-  most_missing_first(cases, standing => standing == :lost_a_pack) + ascending(undeclared)
 }
 
 // The list has each pack that's due this status once, and nothing else.
@@ -231,8 +142,8 @@ pub fn build(
   }
 
   // The order of each list. None of them has a repeat.
-  claim has_most_urgent_first(result.cases_to_open, result.cases)
-  claim has_most_urgent_first(result.cases_to_find, result.cases)
+  claim case_lists.has_most_urgent_first(result.cases_to_open, result.cases)
+  claim case_lists.has_most_urgent_first(result.cases_to_find, result.cases)
   claim is_ascending(result.undeclared_labels)
   claim is_ascending(result.unexpected)
   claim result.confirmed == declared_packs_due(:confirmed, manifest, scans)
@@ -240,7 +151,7 @@ pub fn build(
   claim result.missing == declared_packs_due(:missing, manifest, scans)
 
   verdict = trust.reconcile(manifest, scans)
-  cases = summarize_cases(manifest, verdict)
+  cases = case_lists.summarize(manifest, verdict)
   declared = manifest.case_of.keys()
   surprising = surprises.find(manifest, scans)
   ledger = if manifest.notation == :gs1 { marks.gather(manifest, scans) } else { none }
@@ -261,11 +172,8 @@ pub fn build(
   }
 
   var report = Report {
-    cases_to_open: cases_to_open(cases, verdict.undeclared_unopened),
-    cases_to_find: most_missing_first(
-      cases,
-      standing => standing is :not_seen | :on_doubtful_pallet,
-    ),
+    cases_to_open: case_lists.to_open(cases, verdict.undeclared_unopened),
+    cases_to_find: case_lists.to_find(cases),
     undeclared_labels: ascending(verdict.undeclared_unopened + verdict.undeclared_opened),
     mismatches: findings?.mismatches,
     short_dated: findings?.short_dated,

@@ -27,9 +27,9 @@ proof fn same_but_for_totals(
       }
 
       prove every label: Code { one.cases.has(label) == other.cases.has(label) }
-      same_cases(one.cases, other.cases)
-      one_urgent_order(one.cases_to_open, other.cases_to_open, one.cases)
-      one_urgent_order(one.cases_to_find, other.cases_to_find, one.cases)
+      case_lists.same_cases(one.cases, other.cases)
+      case_lists.one_urgent_order(one.cases_to_open, other.cases_to_open, one.cases)
+      case_lists.one_urgent_order(one.cases_to_find, other.cases_to_find, one.cases)
       same_members_sorted(one.undeclared_labels, other.undeclared_labels, (x, y) => x < y)
       prove every serial: Code {
         times_in(one.unexpected, serial) == times_in(other.unexpected, serial)
@@ -70,21 +70,4 @@ proof fn same_packs_are_due(manifest: Manifest, scans: [Scan], others: [Scan]) {
   claim every label: Code {
     missing_from(manifest, scans, label) == missing_from(manifest, others, label)
   }
-}
-
-proof fn same_cases(one: Map<Code, CaseSummary>, other: Map<Code, CaseSummary>) {
-  require one.keys() == other.keys()
-  require every label, summary in one { other.get(label) == summary }
-  claim one == other
-  claim every a: Code {
-    every b: Code { is_more_urgent(one, a, b) == is_more_urgent(other, a, b) }
-  }
-}
-
-proof fn one_urgent_order(one: [Code], other: [Code], cases: Map<Code, CaseSummary>) {
-  require has_most_urgent_first(one, cases), has_most_urgent_first(other, cases)
-  require every label: Code { one.has(label) == other.has(label) }
-  claim identical(one, other)
-
-  same_members_sorted(one, other, (a, b) => is_more_urgent(cases, a, b))
 }
