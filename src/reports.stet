@@ -9,11 +9,12 @@ import ./codes { Batch, Code, Label, Pack, ascending, is_ascending }
 import ./copies { PossibleCopy }
 import ./manifests { Manifest }
 import ./marks
+import ./pack_lists { PackLists, declared_packs_due, lists_exactly, times_in }
 import ./rules
 import ./scans { Scan }
 import ./surprises { Surprise }
 import ./totals { Total }
-import ./trust { Status, Verdict }
+import ./trust
 
 pub data Report {
   cases_to_open: List<Code>,
@@ -45,30 +46,12 @@ pub fn Report.is_settled(self) -> Bool {
     )
 }
 
-spec fn times_in(list: [Code], code: Code) -> Int { list.count(item => item == code) }
-
-fn packs_with(verdict: Verdict, status: Status, serials: [Code]) -> List<Code> {
-  proved require serials.all_distinct(serial => serial)
-  claim result == serials.filter(serial => verdict.packs.get(serial) == status)
-  claim result.all_distinct(serial => serial)
-  claim every serial: Code {
-    times_in(result, serial)
-      == if serials.has(serial) and verdict.packs.get(serial) == status { 1 } else { 0 }
-  }
-
-  serials.filter(serial => verdict.packs[serial] == status)
-}
-
-// The list has each pack that's due this status once, and nothing else.
-spec fn lists_exactly(list: [Code], status: Status, manifest: Manifest, scans: [Scan]) -> Bool {
-  every serial: Code {
-    times_in(list, serial)
-      == if (manifest.case_of.has(serial) or rules.was_scanned(scans, serial))
-          and trust.due_status(manifest, scans, serial) == status {
-            1
-          } else {
-            0
-          }
+spec fn Report.packs(self) -> PackLists {
+  PackLists {
+    confirmed: @confirmed,
+    inferred: @inferred,
+    missing: @missing,
+    unexpected: @unexpected,
   }
 }
 
@@ -77,17 +60,19 @@ spec fn missing_from(manifest: Manifest, scans: [Scan], label: Code) -> Int {
     .count(pack => pack.value == label and trust.due_status(manifest, scans, pack.key) == :missing)
 }
 
-spec fn declared_packs_due(status: Status, manifest: Manifest, scans: [Scan]) -> [Code] {
-  manifest.case_of.keys().filter(serial => trust.due_status(manifest, scans, serial) == status)
+// Only barcodes have products, lots and dates, so neither option may be given with plain codes.
+pub spec fn can_ask(manifest: Manifest, good_until: Date?, with_totals: Bool) -> Bool {
+  manifest.notation == :gs1 or (good_until is none and not with_totals)
 }
 
-// Only barcodes have products and lots, so plain codes get no totals.
 pub fn build(
   manifest: Manifest,
   scans: [Scan],
   good_until: Date? = none,
   with_totals: Bool = false,
 ) -> Report {
+  proved require can_ask(manifest, good_until, with_totals)
+
   claim lists_exactly(result.confirmed, :confirmed, manifest, scans)
   claim lists_exactly(result.inferred, :inferred, manifest, scans)
   claim lists_exactly(result.missing, :missing, manifest, scans)
@@ -124,11 +109,13 @@ pub fn build(
     batches.are_the_short_dated(list, manifest, scans, good_until)
   }
 
-  claim (result.totals is not none) == (with_totals and manifest.notation == :gs1)
-  claim if result.totals is some(list) { totals.are_the_totals(list, result, manifest, scans) }
+  claim (result.totals is not none) == with_totals
+  claim if result.totals is some(list) {
+    totals.are_the_totals(list, result.packs(), manifest, scans)
+  }
 
   // The harm: a pack is booked in or claimed for twice, or not at all.
-  claim if result.totals is some(list) { totals.count_each_pack_once(list, result) }
+  claim if result.totals is some(list) { totals.count_each_pack_once(list, result.packs()) }
 
   claim copies.are_the_copies(result.possible_copies, scans)
   claim surprises.are_the_surprises(result.surprises, manifest, scans)
@@ -151,44 +138,34 @@ pub fn build(
   claim result.missing == declared_packs_due(:missing, manifest, scans)
 
   verdict = trust.reconcile(manifest, scans)
+  packs = pack_lists.by_status(manifest, scans, verdict)
   cases = case_lists.summarize(manifest, verdict)
-  declared = manifest.case_of.keys()
   surprising = surprises.find(manifest, scans)
-  ledger = if manifest.notation == :gs1 { marks.gather(manifest, scans) } else { none }
-  unexpected = ascending(packs_with(verdict, :unexpected, verdict.packs.keys()))
-  findings =
-    ledger.map(gathered => batches.check(manifest, scans, gathered, unexpected, good_until))
 
-  // Without this, the order of the packs needs a long search.
-  prove every status: Status {
-    declared.filter(serial => verdict.packs.get(serial) == status)
-      == declared_packs_due(status, manifest, scans)
-  } by {
-    filter_same(
-      declared,
-      serial => verdict.packs.get(serial) == status,
-      serial => trust.due_status(manifest, scans, serial) == status,
-    )
+  var mismatches: List<Mismatch>? = none, short_dated: List<ShortDated>? = none
+  var rows: List<Total>? = none
+  if manifest.notation == :gs1 {
+    ledger = marks.gather(manifest, scans)
+    if with_totals { rows = totals.add_up(packs, manifest, scans, ledger) }
+    findings = batches.check(manifest, scans, ledger, packs.unexpected, good_until)
+    mismatches = findings.mismatches
+    short_dated = findings.short_dated
   }
 
-  var report = Report {
+  report = Report {
     cases_to_open: case_lists.to_open(cases, verdict.undeclared_unopened),
     cases_to_find: case_lists.to_find(cases),
     undeclared_labels: ascending(verdict.undeclared_unopened + verdict.undeclared_opened),
-    mismatches: findings?.mismatches,
-    short_dated: findings?.short_dated,
+    mismatches,
+    short_dated,
     possible_copies: copies.find(manifest, scans, surprising),
     surprises: surprising,
-    totals: none,
+    totals: rows,
     cases,
-    confirmed: packs_with(verdict, :confirmed, declared),
-    inferred: packs_with(verdict, :inferred, declared),
-    missing: packs_with(verdict, :missing, declared),
-    unexpected,
-  }
-
-  if with_totals and ledger is some(gathered) {
-    report.totals = totals.add_up(report, manifest, scans, gathered)
+    confirmed: packs.confirmed,
+    inferred: packs.inferred,
+    missing: packs.missing,
+    unexpected: packs.unexpected,
   }
 
   // Whatever comes first in one of these lists shows that the delivery isn't settled.
@@ -238,6 +215,7 @@ pub proof fn settling_vouches_for_each_unseen_pack(
   unseen: Code,
   label: Code,
 ) {
+  require can_ask(manifest, good_until, with_totals)
   require manifest.case_of.get(unseen) == label, not rules.was_scanned(scans, unseen)
   claim if build(manifest, scans, good_until, with_totals) returns report and report.is_settled() {
     (every scan in scans {
@@ -263,6 +241,7 @@ pub proof fn an_undeclared_pack_never_settles(
   with_totals: Bool,
   scan: Scan,
 ) {
+  require can_ask(manifest, good_until, with_totals)
   require scans.has(scan), scan is :pack(pack, _) and not manifest.case_of.has(pack.name)
   claim if build(manifest, scans, good_until, with_totals) returns report {
     not report.is_settled()
@@ -279,6 +258,7 @@ pub proof fn a_pack_in_two_places_never_settles(
   here: Code?,
   there: Code?,
 ) {
+  require can_ask(manifest, good_until, with_totals)
   require rules.was_found(scans, serial, here), rules.was_found(scans, serial, there), here != there
   claim if build(manifest, scans, good_until, with_totals) returns report {
     not report.is_settled()
@@ -387,6 +367,7 @@ pub proof fn repeats_and_order_change_no_report(
   good_until: Date?,
   with_totals: Bool,
 ) {
+  require can_ask(manifest, good_until, with_totals)
   require every scan in scans { others.has(scan) }
   require every scan in others { scans.has(scan) }
   claim if build(manifest, scans, good_until, with_totals) returns one {
@@ -399,7 +380,7 @@ pub proof fn repeats_and_order_change_no_report(
   if build(manifest, scans, good_until, with_totals) returns one {
     if build(manifest, others, good_until, with_totals) returns other {
       if one.totals is some(these) and other.totals is some(those) {
-        totals.same_totals(these, those, one, other, manifest, scans, others)
+        totals.same_totals(these, those, one.packs(), manifest, scans, others)
       }
     }
   }
@@ -407,6 +388,7 @@ pub proof fn repeats_and_order_change_no_report(
 
 // Asking for the totals changes nothing else in the report, nor whether it's settled.
 pub proof fn totals_change_nothing_else(manifest: Manifest, scans: [Scan], good_until: Date?) {
+  require can_ask(manifest, good_until, true)
   claim if build(manifest, scans, good_until, false) returns without {
     if build(manifest, scans, good_until, true) returns totalled {
       without == (Report { ..totalled, totals: none })

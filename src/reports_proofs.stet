@@ -9,6 +9,7 @@ proof fn same_but_for_totals(
   with_totals: Bool,
   other_with_totals: Bool,
 ) {
+  require can_ask(manifest, good_until, with_totals or other_with_totals)
   require every scan in scans { others.has(scan) }
   require every scan in others { scans.has(scan) }
   claim if build(manifest, scans, good_until, with_totals) returns one {
@@ -57,7 +58,7 @@ proof fn same_packs_are_due(manifest: Manifest, scans: [Scan], others: [Scan]) {
     trust.due_status(manifest, scans, serial) == trust.due_status(manifest, others, serial)
   }
 
-  claim every status: Status {
+  claim every status: trust.Status {
     declared_packs_due(status, manifest, scans) == declared_packs_due(status, manifest, others)
   } by {
     filter_same(

@@ -1,11 +1,11 @@
-// Adds up a report's packs by product and lot, which is how stock is booked in.
+// Adds up a delivery's packs by product and lot, which is how stock is booked in.
 part totals_proofs
 
 import ./barcodes
 import ./codes { Code }
 import ./manifests { Manifest }
 import ./marks { Ledger }
-import ./reports { Report }
+import ./pack_lists { PackLists }
 import ./rules
 import ./scans { Scan }
 
@@ -103,50 +103,50 @@ fn in_order(take groups: List<Group>) -> List<Group> {
 
 spec fn Total.group(self) -> Group { Group { product: @product, lot: @lot } }
 
-spec fn Total.is_right(self, report: Report, manifest: Manifest, scans: [Scan]) -> Bool {
-  @confirmed == @group().count_in(report.confirmed, manifest, scans)
-    and @inferred == @group().count_in(report.inferred, manifest, scans)
-    and @missing == @group().count_in(report.missing, manifest, scans)
-    and @unexpected == @group().count_in(report.unexpected, manifest, scans)
+spec fn Total.is_right(self, packs: PackLists, manifest: Manifest, scans: [Scan]) -> Bool {
+  @confirmed == @group().count_in(packs.confirmed, manifest, scans)
+    and @inferred == @group().count_in(packs.inferred, manifest, scans)
+    and @missing == @group().count_in(packs.missing, manifest, scans)
+    and @unexpected == @group().count_in(packs.unexpected, manifest, scans)
 }
 
-spec fn Group.has_a_pack(self, report: Report, manifest: Manifest, scans: [Scan]) -> Bool {
-  @count_in(report.confirmed, manifest, scans) > 0
-    or @count_in(report.inferred, manifest, scans) > 0
-    or @count_in(report.missing, manifest, scans) > 0
-    or @count_in(report.unexpected, manifest, scans) > 0
+spec fn Group.has_a_pack(self, packs: PackLists, manifest: Manifest, scans: [Scan]) -> Bool {
+  @count_in(packs.confirmed, manifest, scans) > 0
+    or @count_in(packs.inferred, manifest, scans) > 0
+    or @count_in(packs.missing, manifest, scans) > 0
+    or @count_in(packs.unexpected, manifest, scans) > 0
 }
 
 pub spec fn are_the_totals(
   list: [Total],
-  report: Report,
+  packs: PackLists,
   manifest: Manifest,
   scans: [Scan],
 ) -> Bool {
   (every group: Group {
-    list.any(total => total.group() == group) == group.has_a_pack(report, manifest, scans)
+    list.any(total => total.group() == group) == group.has_a_pack(packs, manifest, scans)
   })
-    and (every total in list { total.is_right(report, manifest, scans) })
+    and (every total in list { total.is_right(packs, manifest, scans) })
     and list.strictly_sorted((one, other) => one.group().goes_before(other.group()))
 }
 
 // Each column adds up to the number of packs with its status.
-pub spec fn count_each_pack_once(list: [Total], report: Report) -> Bool {
-  list.sum(total => total.confirmed) == report.confirmed.size
-    and list.sum(total => total.inferred) == report.inferred.size
-    and list.sum(total => total.missing) == report.missing.size
-    and list.sum(total => total.unexpected) == report.unexpected.size
+pub spec fn count_each_pack_once(list: [Total], packs: PackLists) -> Bool {
+  list.sum(total => total.confirmed) == packs.confirmed.size
+    and list.sum(total => total.inferred) == packs.inferred.size
+    and list.sum(total => total.missing) == packs.missing.size
+    and list.sum(total => total.unexpected) == packs.unexpected.size
 }
 
-pub fn add_up(report: Report, manifest: Manifest, scans: [Scan], ledger: Ledger) -> List<Total> {
+pub fn add_up(packs: PackLists, manifest: Manifest, scans: [Scan], ledger: Ledger) -> List<Total> {
   proved require ledger.sums_up(manifest, scans)
-  claim are_the_totals(result, report, manifest, scans)
-  claim count_each_pack_once(result, report) by { columns_add_up(result, report, manifest, scans) }
+  claim are_the_totals(result, packs, manifest, scans)
+  claim count_each_pack_once(result, packs) by { columns_add_up(result, packs, manifest, scans) }
 
-  confirmed = count_by_group(report.confirmed, manifest, ledger)
-  inferred = count_by_group(report.inferred, manifest, ledger)
-  missing = count_by_group(report.missing, manifest, ledger)
-  unexpected = count_by_group(report.unexpected, manifest, ledger)
+  confirmed = count_by_group(packs.confirmed, manifest, ledger)
+  inferred = count_by_group(packs.inferred, manifest, ledger)
+  missing = count_by_group(packs.missing, manifest, ledger)
+  unexpected = count_by_group(packs.unexpected, manifest, ledger)
   groups = in_order(confirmed.keys() + inferred.keys() + missing.keys() + unexpected.keys())
   groups.map(group => Total {
     product: group.product,

@@ -5,18 +5,18 @@ spec fn has_row_for(list: [Total], serial: Code, manifest: Manifest, scans: [Sca
   list.any(total => total.group().holds(serial, manifest, scans))
 }
 
-proof fn columns_add_up(list: [Total], report: Report, manifest: Manifest, scans: [Scan]) {
-  require are_the_totals(list, report, manifest, scans)
-  require have_groups(report.confirmed, manifest, scans),
-    have_groups(report.inferred, manifest, scans)
-  require have_groups(report.missing, manifest, scans),
-    have_groups(report.unexpected, manifest, scans)
-  claim count_each_pack_once(list, report)
+proof fn columns_add_up(list: [Total], packs: PackLists, manifest: Manifest, scans: [Scan]) {
+  require are_the_totals(list, packs, manifest, scans)
+  require have_groups(packs.confirmed, manifest, scans),
+    have_groups(packs.inferred, manifest, scans)
+  require have_groups(packs.missing, manifest, scans),
+    have_groups(packs.unexpected, manifest, scans)
+  claim count_each_pack_once(list, packs)
 
-  column_adds_up(list, total => total.confirmed, report.confirmed, manifest, scans)
-  column_adds_up(list, total => total.inferred, report.inferred, manifest, scans)
-  column_adds_up(list, total => total.missing, report.missing, manifest, scans)
-  column_adds_up(list, total => total.unexpected, report.unexpected, manifest, scans)
+  column_adds_up(list, total => total.confirmed, packs.confirmed, manifest, scans)
+  column_adds_up(list, total => total.inferred, packs.inferred, manifest, scans)
+  column_adds_up(list, total => total.missing, packs.missing, manifest, scans)
+  column_adds_up(list, total => total.unexpected, packs.unexpected, manifest, scans)
 }
 
 proof fn column_adds_up(
@@ -64,23 +64,21 @@ proof fn groups_add_up(list: [Total], serials: [Code], manifest: Manifest, scans
 pub proof fn same_totals(
   one: [Total],
   other: [Total],
-  this: Report,
-  that: Report,
+  packs: PackLists,
   manifest: Manifest,
   scans: [Scan],
   others: [Scan],
 ) {
   require every scan in scans { others.has(scan) }
   require every scan in others { scans.has(scan) }
-  require this.confirmed == that.confirmed, this.inferred == that.inferred
-  require this.missing == that.missing, this.unexpected == that.unexpected
-  require are_the_totals(one, this, manifest, scans), are_the_totals(other, that, manifest, others)
+  require are_the_totals(one, packs, manifest, scans),
+    are_the_totals(other, packs, manifest, others)
   claim identical(one, other)
 
-  same_counts(this.confirmed, manifest, scans, others)
-  same_counts(this.inferred, manifest, scans, others)
-  same_counts(this.missing, manifest, scans, others)
-  same_counts(this.unexpected, manifest, scans, others)
+  same_counts(packs.confirmed, manifest, scans, others)
+  same_counts(packs.inferred, manifest, scans, others)
+  same_counts(packs.missing, manifest, scans, others)
+  same_counts(packs.unexpected, manifest, scans, others)
   same_members_sorted(one, other, (a, b) => a.group().goes_before(b.group()))
 }
 
