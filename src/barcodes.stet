@@ -1,5 +1,5 @@
 // Reads a GS1 barcode, whether it's bracketed or raw, and in whatever order it has its fields.
-part barcodes_rules
+part barcodes_proofs, barcodes_rules
 
 import time { Date }
 import ./codes { Batch, Code, Label, Pack }

@@ -1,4 +1,4 @@
-// Lemmas for the claims on `build`. Most show that those leave room for just one report.
+// Lemmas that show that the claims on `build` leave room for just one report.
 part of reports
 
 proof fn same_but_for_totals(

@@ -1,5 +1,7 @@
 // The words that the claims use, each defined straight from the manifest and the list of scans.
 // None of this runs, and it shares nothing with the code that it judges.
+part rules_proofs
+
 import time { Date }
 import ./codes { Batch, Code, Label }
 import ./manifests { Manifest }
@@ -233,31 +235,4 @@ pub spec fn is_settled(manifest: Manifest, scans: [Scan], good_until: Date?) -> 
       not is_mismatch(manifest, scans, serial)
         and not is_short_dated(manifest, scans, good_until, serial)
     })
-}
-
-pub proof fn only_the_set_of_scans_counts(manifest: Manifest, scans: [Scan], others: [Scan]) {
-  require every scan in scans { others.has(scan) }
-  require every scan in others { scans.has(scan) }
-  claim every code: Code { was_scanned(scans, code) == was_scanned(others, code) }
-  claim every code: Code {
-    was_seen_sealed(scans, code) == was_seen_sealed(others, code)
-  }
-
-  claim every code: Code {
-    was_opened(manifest, scans, code) == was_opened(manifest, others, code)
-  }
-
-  claim every code: Code {
-    has_lost_a_pack(manifest, scans, code) == has_lost_a_pack(manifest, others, code)
-  }
-}
-
-pub proof fn same_marks(manifest: Manifest, scans: [Scan], others: [Scan]) {
-  require every scan in scans { others.has(scan) }
-  require every scan in others { scans.has(scan) }
-  claim every serial: Code {
-    every mark: Mark {
-      has_mark(manifest, scans, serial, mark) == has_mark(manifest, others, serial, mark)
-    }
-  }
 }
