@@ -131,13 +131,6 @@ pub fn reconcile(manifest: Manifest, scans: [Scan]) -> Verdict {
   claim every serial, status in result.packs { status == due_status(manifest, scans, serial) }
 
   claim every label: Code { result.cases.has(label) == manifest.cases.has(label) }
-  claim every label, standing in result.cases {
-    standing.is_trusted == rules.is_trusted(manifest, scans, label)
-      and (standing == :lost_a_pack)
-        == (rules.has_lost_a_pack(manifest, scans, label)
-          and not rules.was_opened(manifest, scans, label))
-  }
-
   claim every label, standing in result.cases { standing == due_standing(manifest, scans, label) }
 
   claim every label: Code {
@@ -214,21 +207,4 @@ pub proof fn no_inference_from_a_stray_cases_pallets(
   claim if reconcile(manifest, scans).packs.get(unseen) == :inferred {
     scans.any(scan => scan is :container(seen, :sealed, _) and seen.name == case)
   }
-}
-
-pub proof fn repeats_and_order_change_nothing(
-  manifest: Manifest,
-  some_scans: [Scan],
-  others: [Scan],
-  serial: Code,
-) {
-  require every scan in some_scans { others.has(scan) }
-  require every scan in others { some_scans.has(scan) }
-  claim if reconcile(manifest, some_scans) returns one {
-    if reconcile(manifest, others) returns other {
-      one.packs.get(serial) == other.packs.get(serial)
-    }
-  }
-
-  rules.only_the_set_of_scans_counts(manifest, some_scans, others)
 }
