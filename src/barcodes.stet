@@ -4,10 +4,12 @@ part barcodes_proofs, barcodes_rules
 import time { Date }
 import ./codes { Batch, Code, Label, Pack }
 
+const product_digits = 14
+
 // A value has that many digits, or else varies in length. 710 to 715 are national product numbers.
 pub table Key | number: Str | digits: Size? = none {
   container   | "00"        | 18
-  product     | "01"        | 14
+  product     | "01"        | product_digits
   lot         | "10"
   made        | "11"        | 6
   expiry      | "17"        | 6
@@ -173,11 +175,12 @@ fn pack_name(fields: [Field]) -> Code? {
   "(01){try value_of(fields, :product)}(21){try value_of(fields, :serial)}"
 }
 
-// The 14 digits of field 01, from a name that `parse_pack` gave.
+// The digits of field 01, from a name that `parse_pack` gave. `pack_name` puts them first.
 pub fn product_of(name: Code) -> Str {
   claim is_of_product(name, result)
 
-  name[4..18]
+  start = "(01)".size
+  name[start..start + product_digits]
 }
 
 fn container_name(fields: [Field]) -> Code? {

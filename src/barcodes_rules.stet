@@ -1,5 +1,5 @@
-// What the ticket calls a barcode, for the claims on the reader. None of this runs, and it shares
-// only the table of keys with the reader.
+// What a valid barcode is, as README.md describes it, for the claims on the reader. None of this
+// runs, and it shares only the table of keys with the reader.
 part of barcodes
 
 spec fn digit_at(digits: [u8], at: Int) -> Int { Int(digits.get(at) else '0') - '0' }
@@ -139,7 +139,10 @@ pub proof fn different_packs_have_different_names(
   }
 }
 
-pub spec fn is_of_product(name: [u8], product: [u8]) -> Bool { name.slice(4, 18) == product }
+// A pack's name begins with "(01)" and then its product's 14 digits, as `give_name` says.
+pub spec fn is_of_product(name: [u8], product: [u8]) -> Bool {
+  name.slice("(01)".size, "(01)".size + 14) == product
+}
 
 // So a pack's name tells its product, which is its field 01 and nothing else.
 pub proof fn a_name_has_its_product(text: Str, fields: [Field], field: Field, product: Text) {

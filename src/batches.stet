@@ -44,6 +44,8 @@ fn as_mismatch(serial: Code, found: Marks) -> Mismatch? {
 
   has_one_lot = found.lots.all(lot => lot == found.lots[0])
   if has_one_lot and found.dates.all(date => date == found.dates[0]) { return none }
+
+  // Unlike the original, a copy has no spare room, which adds up over a million mismatches.
   var listed = copy found
   listed.tidy()
   Mismatch { serial, lots: listed.lots, dates: listed.dates }
@@ -139,7 +141,7 @@ spec fn Findings.cover(
     and @short_dated.all_distinct(found => found.serial)
 }
 
-// `unexpected` has the packs that were scanned but not declared.
+// `unexpected` has the packs that were scanned but not declared. Only the claims read `scans`.
 pub fn check(
   manifest: Manifest,
   scans: [Scan],

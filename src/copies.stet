@@ -75,6 +75,7 @@ pub spec fn are_the_copies(list: [PossibleCopy], scans: [Scan]) -> Bool {
     and list.strictly_sorted((one, other) => one.serial < other.serial)
 }
 
+// Only the proof reads `manifest`.
 pub fn find(manifest: Manifest, scans: [Scan], surprises: [Surprise]) -> List<PossibleCopy> {
   proved require are_the_surprises(surprises, manifest, scans)
   claim are_the_copies(result, scans)

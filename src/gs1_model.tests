@@ -1,5 +1,5 @@
 // Writes the slow model's deliveries as barcodes, and works out their mismatches, short dates and
-// totals from the tickets' words.
+// totals by the rules in README.md.
 import json
 import time { Date }
 import ./manifests
@@ -202,7 +202,8 @@ fn Printed.totals(self) -> List<Text> {
   products.flat_map(product => choices.filter_map(lot => @total(product, lot)))
 }
 
-// The report on the same delivery in plain codes, with each code's name, and the two new lists.
+// The report on the same delivery in plain codes, with each code's name, and with the model's
+// mismatches and short-dated packs.
 fn Printed.expected_json(self) -> Text {
   var text = json.encode(@delivery.report())
   for label in Label.all {
@@ -217,7 +218,7 @@ fn Printed.expected_json(self) -> Text {
   text.replace(`"possible_copies"`, "{lists},\"possible_copies\"")
 }
 
-test "in any spelling, barcodes add the model's two lists, and change nothing else" (
+test "in any spelling, barcodes add the model's mismatches and short dates, and nothing else" (
   printed: Printed,
   seed: u64,
 ) {

@@ -39,8 +39,10 @@ type GoodUntil = Date where 2000 <= it.year <= 2099, "the year must be from 2000
 
 data InvalidFile { name: Text, reason: Text }
 
-// The library escapes names for a log, as `\xhh`, and main would escape those escapes. So they're
-// undone here. If that can't be done, the library's message is still better than none.
+// The library escapes names for a log, as `\xhh`, and main would escape those escapes, so they're
+// undone here. `%hh` stands for a byte in the same way, and has a decoder already, so each `\x` is
+// turned into a `%`. A name's own percent signs are encoded first, so that they come back as they
+// were. If the decoding fails, the library's message is still better than none.
 fn json_reason(cause: json.Error) -> Text {
   logged: Text = "{cause}"
   logged.replace("%", "%25").replace("\\x", "%").percent_decode() else logged

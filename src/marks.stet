@@ -5,8 +5,8 @@ import ./manifests { Manifest }
 import ./rules { Mark }
 import ./scans { Scan }
 
-// The lots and dates from any number of barcodes. Repeats are kept until `tidy`, since searching
-// for them would be slow where there are many lots.
+// The lots and dates from any number of barcodes. There may be repeats until `tidy`, since
+// searching for them would be slow where there are many lots.
 pub data Marks { lots: List<Text> = [], dates: List<Date> = [] }
 
 pub spec fn Marks.has(self, mark: Mark) -> Bool {
@@ -21,7 +21,7 @@ fn Marks.add(edit self, batch: Batch) {
     @has(mark) == ((old self).has(mark) or rules.shows(batch, mark))
   }
 
-  // Nearly every repeat is of the one before, and those cost nothing to leave out.
+  // Nearly every repeat is of the one before, which is quick to check.
   if batch.lot is some(lot) and @lots.last() != lot { @lots.push(lot) }
   if batch.expiry is some(date) and @dates.last() != date { @dates.push(date) }
 }
@@ -106,7 +106,8 @@ pub fn gather(manifest: Manifest, scans: [Scan]) -> Ledger {
     }
   }
 
-  // A label is scanned again with each pack that's found in it, and each of its packs gets a copy.
+  // A label is scanned again with each pack that's found in it, and each of its packs gets a copy
+  // of its marks. So the repeats have to go first.
   for _, edit marks in ledger.labels { marks.tidy() }
   ledger
 }

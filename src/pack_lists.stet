@@ -44,6 +44,7 @@ pub spec fn declared_packs_due(status: Status, manifest: Manifest, scans: [Scan]
   manifest.case_of.keys().filter(serial => trust.due_status(manifest, scans, serial) == status)
 }
 
+// Only the claims read `scans`.
 pub fn by_status(manifest: Manifest, scans: [Scan], verdict: Verdict) -> PackLists {
   proved require every serial: Code {
     verdict.packs.has(serial) == (manifest.case_of.has(serial) or rules.was_scanned(scans, serial))

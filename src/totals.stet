@@ -138,6 +138,7 @@ pub spec fn count_each_pack_once(list: [Total], packs: PackLists) -> Bool {
     and list.sum(total => total.unexpected) == packs.unexpected.size
 }
 
+// Only the claims read `scans`.
 pub fn add_up(packs: PackLists, manifest: Manifest, scans: [Scan], ledger: Ledger) -> List<Total> {
   proved require ledger.sums_up(manifest, scans)
   claim are_the_totals(result, packs, manifest, scans)
