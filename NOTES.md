@@ -50,8 +50,6 @@ Scan files:
 
 Trust:
 
-- Opening a case doesn't cost its pallet its trust, even if the case is short or holds a foreign
-  pack. Staff can record the pallet as `opened` to withdraw it.
 - A pack has strayed if any scan found it outside its case, even if another found it inside. That
   goes for a loose pack whose case was opened too, since scans have no order. So staff who open a
   case and leave `found_in` blank cost its pallet its trust.

@@ -1,8 +1,14 @@
 # sealed-cases
 
-Reconciles a supplier's list of serialized medicine packs with a pharmacy's receiving scans. It says
-which packs are confirmed, inferred, missing or unexpected, which unopened cases can still be
-trusted, and which to open next.
+A supplier declares which numbered medicine packs are in each case, and which cases are on each
+pallet. A pharmacy's staff scan some outer labels, open a few cases and scan loose packs. This
+command compares the two accounts. It accepts the packs in a sealed case without a scan, and
+withdraws that trust if one of them turns up elsewhere. Then it says what became of each pack, and
+which cases to open next.
+
+## Checking a delivery
+
+Build the program, and give it the supplier's list, which is called the *manifest*, and the scans.
 
     stet build
     tmp/main example/manifest.json example/scans.csv
@@ -21,15 +27,49 @@ The report begins like this, and goes on to list the trusted cases and every pac
       S31  declared in C3  found in C1
       S99  not declared    found loose
 
-After more scanning, run it again with all the files. `--json` prints the report for other programs.
+Pack S31 was declared in case C3 but found in C1. So C3 has to be opened, although it looks sealed.
+Its pallet's label no longer vouches for C4, so C4's own label has to be scanned. A *surprise* is a
+place where a pack was found although it wasn't declared there.
 
-    tmp/main --json example/manifest.json example/scans.csv example/follow-up.csv
+After more scanning, run the command again with all the files. Add `--json` to print the report for
+another program.
 
-It exits with 0 if the delivery is settled: no pack is missing or unexpected, no case is left to open
-or find, no label is undeclared, and there's no possible copy, mismatch or short-dated pack.
-Otherwise it exits with 1, or with 2 if an option or a file is invalid, a file can't be read, or the
-report can't be written. A settled delivery can still have surprises, such as a pack that was found
-only in the wrong case.
+    tmp/main example/manifest.json example/scans.csv example/follow-up.csv
+
+Now no pack is missing, but nobody has accounted for S99. The exit code says whether the delivery is
+*settled*, which means that there's nothing left to do. Whatever prevents that *holds* the delivery.
+
+| Exit code | Meaning |
+|-|-|
+| 0 | The delivery is settled. Before you rely on that, read [What can wrongly exit with 0](#what-can-wrongly-exit-with-0). |
+| 1 | The delivery needs more work, and the report says what. |
+| 2 | An option or a file is invalid, a file can't be read, or the report can't be written. |
+
+## What it decides
+
+Each pack has one status, however often it was scanned.
+
+| Status | The pack was |
+|-|-|
+| confirmed | declared and scanned, wherever it was found |
+| inferred | declared and not scanned, and its case is trusted |
+| missing | declared and not scanned, and its case isn't trusted |
+| unexpected | scanned but not declared |
+
+A case or a pallet is *intact* if it wasn't opened and none of its packs was found outside that
+pack's case. A case is *trusted* if it's intact and was seen sealed, by its own label or by that of an
+intact pallet. The cases to open are the unopened ones that lost a pack, those with the most missing
+packs first, and then any sealed container that wasn't declared. Other unopened cases that aren't
+trusted only need to be found and have their labels scanned.
+
+A serial number, declared or not, is a *possible copy* if it was scanned in two or more places. Each
+case or pallet is a place, and loose is one place. The report lists it with all of its places. The
+pack still counts once, but it may be falsified. If the scan was a slip, correct its row.
+
+A delivery is settled when no pack is missing or unexpected, no case is left to open or find, no
+scanned label is undeclared, and there's no possible copy. With barcodes, the packs' lots and dates
+have to pass the checks under [Barcodes](#barcodes) too. A settled delivery can still have surprises,
+such as a pack that was found only in the wrong case.
 
 ## The files
 
@@ -44,9 +84,6 @@ is one line, which ends in LF or CRLF. A quoted cell may hold commas and doubled
 break in any cell refuses the file. That includes a note of several lines, which can't be told from
 rows that two stray quotes have swallowed. A row whose cells are all empty or spaces is skipped.
 
-**Nothing ties a scan file to its delivery.** If a supplier reuses its labels, an old file can settle
-a new manifest, so check that you name the right files.
-
 | Row | Meaning |
 |-|-|
 | `sealed,C1,` | This case or pallet was seen intact. |
@@ -56,23 +93,78 @@ a new manifest, so check that you name the right files.
 | `pack,S11,` | This pack was found loose, outside its case. |
 
 If a case is found on a pallet that it wasn't declared on, that pallet counts as opened, and so does
-its own, if it has one. Finding it on its own pallet changes no standing. An undeclared code in such
-a row is a case on no pallet. The row is refused if its code is a declared pallet, or its `found_in`
-is a declared case or pack.
+its own, if it has one. Finding it on its own pallet neither opens that pallet nor vouches for it. An
+undeclared code in such a row is a case on no pallet. The row is refused if its code is a declared
+pallet, or its `found_in` is a declared case or pack.
 
 Without `--gs1`, codes have to match exactly, apart from spaces around them. Each stands for one pack,
 case or pallet, so include the product code if two products can share a serial number.
 
 A code that's declared twice is refused, and so is a declared label that's scanned as a pack, or a
 pack that's scanned as a label.
+
 The text report and messages spell out a backslash or an invisible character, as in `S11\u{200b}`.
 That includes blank ones, such as the blank Braille pattern. Visible characters that look alike, such
 as `O` and `0`, or a Latin and a Cyrillic `C`, aren't spelled out.
 
 ## Barcodes
 
-With `--gs1`, every code in the manifest and the scans, `found_in` included, is a GS1 barcode. Its
-fields come in any order.
+With `--gs1`, every code in the manifest and the scans, `found_in` included, is a GS1 barcode, which
+can give a pack's product, lot and expiry date. Two more options need `--gs1`. `--good-until` holds
+back the packs that expire too soon, and `--totals` counts the packs of each product and lot.
+
+    tmp/main --gs1 --good-until 2027-06-30 --totals example/gs1-manifest.json example/gs1-scans.csv
+
+    Packs: 2 confirmed, 1 inferred, 0 missing, 0 unexpected
+
+    Mismatches (1)
+      (01)05012345678900(21)A1  lot L7, L8  expires 2027-07-31
+
+    Short-dated packs (1)
+      (01)04006381333931(21)B1  declared in (00)050123450000000022  expires 2027-05-31
+
+    Totals by product and lot (3)
+      04006381333931  lot M2  0 confirmed  1 inferred  0 missing  0 unexpected
+      05012345678900  lot L7  1 confirmed  0 inferred  0 missing  0 unexpected
+      05012345678900  lot L8  1 confirmed  0 inferred  0 missing  0 unexpected
+
+    Trusted cases (1)
+      (00)050123450000000022  no pallet  0 missing  seen sealed
+
+    Confirmed packs (2)
+      (01)05012345678900(21)A1  declared in (00)050123450000000015
+      (01)05012345678900(21)A2  declared in (00)050123450000000015
+
+    Inferred packs (1)
+      (01)04006381333931(21)B1  declared in (00)050123450000000022
+
+A1 is a *mismatch*, since it was declared with one lot and scanned with another. B1 is *short-dated*,
+since it expires before the given day. So the command exits with 1.
+
+### Lots and dates
+
+A pack's lots and dates are all those on its own barcode, and on the labels of the case and the
+pallet that it's declared in. That goes for the manifest and for every scan, `found_in` included. A
+pack takes nothing from a container that it was only found in.
+
+A pack, declared or not, is a mismatch if it has two different lots or two different dates, and then
+it may be falsified. With `--good-until`, a pack of any status is short-dated if its earliest date is
+before that day, or it has no date. Either holds the delivery, but changes no pack's status and no
+case's trust. `--good-until` is refused if it's given twice, or if its year isn't from 2000 to 2099.
+
+### Totals
+
+A pack's product is its field 01. It goes under the lot that was scanned on it, or else the one that
+the manifest gives it, or else the lot on its declared case's or pallet's label, or else `no lot`. If
+it was scanned with several lots, or its labels have several, it's a mismatch, and counts once. Of
+those lots, the one that sorts first is used. Dates make no difference. Rows go by product and then
+by lot, character by character, with a product's `no lot` last. No row is all zeros.
+
+`--totals` changes nothing else in the report, nor the exit code.
+
+### How a barcode is written
+
+A barcode has some of these fields, in any order.
 
 | Field | Value |
 |-|-|
@@ -87,88 +179,52 @@ A barcode is *bracketed*, as in `(01)05012345678900(21)A1(10)L7`, or *raw*: an o
 and then each field's number and value. A raw value of varying length runs to the next separator
 (character 29) or the end. Spare separators before or after a raw field are ignored.
 
-**A dropped separator can't always be noticed.** Without it, serial `A1` and lot `L7` read as the
-serial `A110L7`. That's another pack, so it's unexpected, while the real A1's case keeps its trust.
-A lot can swallow a date in the same way, and then an expired pack can pass on the manifest's date,
-with exit code 0. Check that your scanner and your spreadsheet keep character 29.
-
 A pack has 01 and 21, without 00. A label is like that, or has 00 and neither of those. These fields
 alone give its *name*, `(01)…(21)…` or `(00)…`, which every rule, order and report uses. So one serial
 under two products is two packs, and a pack that's declared in two spellings is declared twice.
 Anything else, such as an unknown or repeated field, refuses the file.
 
-## What it decides
+## What can wrongly exit with 0
 
-| Status | The pack was |
-|-|-|
-| confirmed | declared and scanned, wherever it was found |
-| inferred | declared and not scanned, and its case is trusted |
-| missing | declared and not scanned, and its case isn't trusted |
-| unexpected | scanned but not declared |
+The program can only judge what its files say. In each of these ways, it can settle a delivery that
+should have been held, or trust a case that shouldn't be.
 
-A case or a pallet is *intact* if it wasn't opened and none of its packs was found outside that
-pack's case. A case is *trusted* if it's intact and was seen sealed, by its own label or by that of an
-intact pallet. The cases to open are the unopened ones that lost a pack, those with the most missing
-packs first, and then any sealed container that wasn't declared. Other unopened cases that aren't
-trusted only need their labels scanned. A *surprise* is a place where a pack was found although it
-wasn't declared there.
+- **A scan file belongs to another delivery.** Nothing ties the two together. If a supplier reuses
+  its labels, an old file can settle a new manifest, so check that you name the right files.
+- **A scan file has lost its end.** The lost rows may be the ones that would have withdrawn a case's
+  trust, and a code that's cut short may read as another.
+- **Staff didn't record where they found a pack.** A blank `found_in` means loose, so the case that
+  they opened to find it can stay trusted.
+- **Two packs with one serial number were found in the same place,** or were both loose. They look
+  like one pack that was scanned twice.
+- **A pallet was tampered with, but no pack from it has strayed.** It keeps its trust even if an
+  opened case on it is short or holds a foreign pack, so its other cases can pass unseen. Staff can
+  record the pallet as `opened` to withdraw that trust.
+- **`--good-until` was left out.** Then an expired pack can pass.
+- **A barcode has lost a separator.** A lot can then swallow the date after it, so that an expired
+  pack passes on the manifest's date. In the same way, serial `A1` and lot `L7` read as the serial
+  `A110L7`. That's another pack, so it's unexpected and holds the delivery, but the real A1's case
+  keeps its trust. Check that your scanner and your spreadsheet keep character 29.
 
-A serial number, declared or not, is a *possible copy* if it was scanned in two or more places. Each
-`found_in` label is a place, and loose is one place. The pack still counts once, but it may be
-falsified, so it holds the delivery. If it was a slip, correct the row.
+## The report as JSON
 
-    Possible copies (1)
-      S51  found loose, in C1, in C5
-
-With `--gs1`, a pack's lots and dates are all those on its own barcode, and on the labels of the case
-and the pallet that it's declared in. That goes for the manifest and for every scan, `found_in`
-included. A pack takes nothing from a container that it was only found in.
-
-A pack, declared or not, with two different lots or two different dates is a *mismatch*, and may be
-falsified. With `--good-until 2027-06-30`, which needs `--gs1`, a pack of any status is *short-dated*
-if its earliest date is before that day, or it has no date. Either holds the delivery, and changes
-no status or standing. `--good-until` is refused if it's given twice, or if its year isn't from 2000
-to 2099. **Without `--good-until`, an expired pack can pass,** with exit code 0.
-
-    Mismatches (1)
-      (01)05012345678900(21)A1  lot L7, L8  expires 2027-07-31
-
-    Short-dated packs (2)
-      (01)05012345678900(21)A2  declared in (00)050123450000000015  expires 2027-05-31
-      (01)05012345678900(21)A9  not declared                        no date
-
-In JSON, a case's `standing` is `sealed` or `on_sealed_pallet` if it's trusted, and otherwise `opened`,
+A case's `standing` is `sealed` or `on_sealed_pallet` if it's trusted, and otherwise `opened`,
 `lost_a_pack`, `on_doubtful_pallet` or `not_seen`. `pallet`, `declared_in` and `found_in` are left out
 where there's none. `possible_copies` is always there, and each entry has all three fields, as in
 `{"serial":"S51","loose":true,"found_in":["C1","C5"]}`.
 
 `mismatches` and `short_dated` are always there with `--gs1`, and never without it. A mismatch has all
 three fields, as in `{"serial":"…","lots":["L7","L8"],"dates":["2027-07-31"]}`. A short-dated pack is
-`{"serial":"…","declared_in":"…","date":"2027-05-31"}`, with its earliest date, less what it lacks.
+`{"serial":"…","declared_in":"…","date":"2027-05-31"}`, with its earliest date. `date` is left out if
+it has none.
 
-## Totals
-
-With `--totals`, which needs `--gs1`, the report also counts the packs of each product and lot. It
-changes nothing else, nor the exit code.
-
-    Totals by product and lot (3)
-      04006381333931  lot B2  0 confirmed   3 inferred  0 missing  0 unexpected
-      05012345678900  lot L7  10 confirmed  2 inferred  1 missing  0 unexpected
-      05012345678900  no lot  0 confirmed   0 inferred  0 missing  1 unexpected
-
-A pack's product is its field 01. It goes under the lot that was scanned on it, or else the one that
-the manifest gives it, or else the lot on its declared case's or pallet's label, or else `no lot`. If
-it was scanned with several lots, or its labels have several, it's a mismatch, and counts once. Of
-those lots, the one that sorts first is used. Dates make no difference. Rows go by product and then
-by lot, character by character, with a product's `no lot` last. No row is all zeros.
-
-In JSON, `totals` is there only with `--totals`. `lot` is left out where there's none.
+`totals` is there only with `--totals`. `lot` is left out where there's none.
 
     {"product":"05012345678900","lot":"L7","confirmed":10,"inferred":2,"missing":1,"unexpected":0}
 
 ## What's proved, and what's tested
 
-Proved:
+These are proved for every input:
 
 - **Nothing in the files is lost.** Each pack in the manifest is kept in its own case, and each case
   on its own pallet. Each line below a scan file's header is empty, or is read as one scan, just as
@@ -216,12 +272,10 @@ Proved:
 
 The proofs rely on Stet's libraries to read files, to parse JSON, CSV and dates, and to trim spaces.
 They stop at the report's contents, before it's printed, and say nothing of a run that panics or
-runs out of memory. They can't tell whether the files are true, whether a barcode has lost a
-separator, whether staff recorded a pack's `found_in`, or whether a scan file has lost its end. Two
-packs with one serial number that are found in the same place, or both loose, look like one pack
-that was scanned twice.
+runs out of memory. They can't tell whether the files are true and complete, so they rule out none of
+the ways to [wrongly exit with 0](#what-can-wrongly-exit-with-0).
 
-Only tested:
+These are only tested:
 
 - that valid files are accepted, including those with empty rows
 - the names of the manifest's fields, each barcode field's number, and the message and line number
@@ -231,6 +285,7 @@ Only tested:
 - reading the command line, where `--help` also exits with 0, and refusing `--totals` or
   `--good-until` without `--gs1`, or a `--good-until` that's repeated or outside 2000 to 2099
 
+To run the proofs and the tests, use `stet prove --thorough` and `stet test --thorough --scripts`.
 Generated deliveries are compared with a slow model, down to the order of each list, and are run
 through the whole command. They're also written as barcodes, in random spellings, and compared with
 the model again. Scripts run a million packs. That takes one or two seconds and 360 MB in plain codes,
@@ -238,5 +293,5 @@ and about four seconds and 900 MB as barcodes, with every pack scanned. `--total
 second to that, or up to two if each pack has a lot of its own. A mismatch lists all of its labels'
 lots, so a label that's scanned with 1,000 different ones, over 10,000 packs, makes a 60 MB report.
 
-Checked at run time: a few lookups and indexes, such as that of a declared pack's status, or of the
-product in a pack's name. If one failed, the command would panic and exit with 101.
+A few lookups and indexes are checked at run time, such as that of a declared pack's status, or of
+the product in a pack's name. If one failed, the command would panic and exit with 101.

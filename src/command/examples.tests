@@ -68,3 +68,33 @@ test "the follow-up adds to the scans, in any order and however often it's named
   expect result.stdout.starts_with("Packs: 6 confirmed, 4 inferred, 0 missing, 1 unexpected\n")
   expect run_example("manifest.json follow-up.csv scans.csv follow-up.csv") == result
 }
+
+test "the barcode example's report" with scenarios {
+  stdout = """
+    Packs: 2 confirmed, 1 inferred, 0 missing, 0 unexpected
+
+    Mismatches (1)
+      (01)05012345678900(21)A1  lot L7, L8  expires 2027-07-31
+
+    Short-dated packs (1)
+      (01)04006381333931(21)B1  declared in (00)050123450000000022  expires 2027-05-31
+
+    Totals by product and lot (3)
+      04006381333931  lot M2  0 confirmed  1 inferred  0 missing  0 unexpected
+      05012345678900  lot L7  1 confirmed  0 inferred  0 missing  0 unexpected
+      05012345678900  lot L8  1 confirmed  0 inferred  0 missing  0 unexpected
+
+    Trusted cases (1)
+      (00)050123450000000022  no pallet  0 missing  seen sealed
+
+    Confirmed packs (2)
+      (01)05012345678900(21)A1  declared in (00)050123450000000015
+      (01)05012345678900(21)A2  declared in (00)050123450000000015
+
+    Inferred packs (1)
+      (01)04006381333931(21)B1  declared in (00)050123450000000022
+
+    """
+  expect run_example("--gs1 --good-until 2027-06-30 --totals gs1-manifest.json gs1-scans.csv")
+    == CommandResult { exit_code: 1, stdout }
+}
