@@ -50,9 +50,7 @@ pub fn find(manifest: Manifest, scans: [Scan]) -> List<Surprise> {
     surprise => (surprise.serial[..], surprise.found_in.map(label => label[..]) else "")
   )
   prove surprises.sorted((one, other) => one.goes_before(other))
-  prove every one in surprises { one.declared_in == manifest.case_of.get(one.serial) }
   surprises.dedup()
-  prove surprises.sorted((one, other) => one.goes_before(other))
   prove every one in surprises { one.declared_in == manifest.case_of.get(one.serial) }
   prove every at in 1..surprises.size { surprises[at - 1].goes_before(surprises[at]) }
   surprises
